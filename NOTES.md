@@ -1,0 +1,15 @@
+# Notes
+
+## Open questions
+- Should a belt that collides with something be refused? The spec only names pairs that can't be joined, and a crossed belt is legitimate. So a run may cross another run or a third pulley, and an idler that the belt doesn't reach gets a loop of nearly a full turn.
+- Is "nearest to a hint" measured to a solution's outline or to its center? It's the outline here, since that's what a person points at.
+- Does a given circle touch itself? Here it doesn't, since it would have no side and no contact point.
+
+## Rules that must always hold
+1. Every solution touches each object that I gave within the tolerance, at its contact point and on the side that its label states.
+2. If I ask for a side, I get only solutions on that side.
+3. No solution is missing, and none is listed twice.
+4. "No solution" and "infinitely many" are never mistaken for each other or for a list, even if my drawing has been turned or moved and its numbers rounded.
+5. The solution nearest to my hint comes first.
+6. A belt has exactly one straight run per pulley, or names the pair that it can't join.
+7. A belt's length is that of its runs and wraps, which join up into one loop.
