@@ -13,3 +13,6 @@
 5. The solution nearest to my hint comes first.
 6. A belt has exactly one straight run per pulley, or names the pair that it can't join.
 7. A belt's length is that of its runs and wraps, which join up into one loop.
+
+## Other rules
+- Where two circles touch, their shared line could be labeled in either direction. It's listed once, passing the first circle on its left, unless the other side was asked for.

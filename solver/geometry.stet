@@ -1,0 +1,48 @@
+// Points, lines and circles in a plane whose y axis points up.
+
+import vectors { Vec2 }
+
+pub type Point = Vec2<F64>
+
+// A vector of length 1.
+pub type Direction = Vec2<F64>
+
+// The endless line through two points. Its left and right are as seen from `from`, facing `to`.
+pub data Line { from: Point, to: Point }
+
+pub data Circle { center: Point, radius: F64 }
+
+pub fn distance(a: Point, b: Point) -> F64 { (b - a).length() }
+
+// The two points have to differ.
+pub fn direction(from: Point, to: Point) -> Direction { (to - from) / distance(from, to) }
+
+pub fn midpoint(a: Point, b: Point) -> Point { (a + b) / 2.0 }
+
+// Returns the direction that's square to the line, and points to its left.
+pub fn Line.normal(self) -> Direction { direction(@from, @to).perpendicular() }
+
+// Returns how far a point is to the left of the line. It's negative on the right.
+pub fn Line.signed_distance(self, point: Point) -> F64 { @normal().dot(point - @from) }
+
+// Returns how far a point is outside the circle. It's negative inside.
+pub fn Circle.signed_distance(self, point: Point) -> F64 { distance(@center, point) - @radius }
+
+pub type Shape = point(Point) | line(Line) | circle(Circle)
+
+pub fn Shape.is_finite(self) -> Bool {
+  match self {
+    :point(point) => point.is_finite()
+    :line(line) => line.from.is_finite() and line.to.is_finite()
+    :circle(circle) => circle.center.is_finite() and circle.radius.is_finite()
+  }
+}
+
+// Returns the size of the largest number in the shape, which decides how coarsely it's rounded.
+pub fn Shape.magnitude(self) -> F64 {
+  match self {
+    :point(point) => point.max_abs_component()
+    :line(line) => max(line.from.max_abs_component(), line.to.max_abs_component())
+    :circle(circle) => max(circle.center.max_abs_component(), circle.radius)
+  }
+}

@@ -1,0 +1,39 @@
+import tangents { Answer, Circle, Point, circle, point }
+
+pub fn found<Solution: Owned>(take answer: Answer<Solution>) -> List<Solution> {
+  match take answer {
+    :found(solutions) => solutions
+    :no_solution => panic("expected solutions, but there are none")
+    :infinitely_many => panic("expected a list, but there are infinitely many")
+  }
+}
+
+// Returns the number of solutions, or none if there are infinitely many.
+pub fn count<Solution: Owned>(answer: Answer<Solution>) -> Int? {
+  match answer {
+    :found(solutions) => solutions.size
+    :no_solution => 0
+    :infinitely_many => none
+  }
+}
+
+pub fn is_near(a: Point, b: Point) -> Bool { (a - b).length() <= 1e-9 }
+
+// Shapes on so small a grid are often tangent, concentric, parallel or the same.
+pub type Coordinate = Int where -3 <= it <= 3
+pub type Radius = Int where 1 <= it <= 4
+pub data GridCircle { x: Coordinate, y: Coordinate, radius: Radius }
+
+pub fn GridCircle.circle(self) -> Circle { circle(F64(@x), F64(@y), F64(@radius)) }
+
+// A turn and a shift, after which a grid's coincidences hold only to within rounding.
+pub data Motion { degrees: u8, x: i8, y: i8 }
+
+pub fn Motion.point(self, original: Point) -> Point {
+  angle = F64(@degrees).to_radians()
+  original.rotate(point(angle.cos(), angle.sin())) + point(F64(@x), F64(@y)) * 1.1
+}
+
+pub fn Motion.circle(self, original: Circle) -> Circle {
+  Circle { ..original, center: @point(original.center) }
+}
