@@ -16,3 +16,5 @@
 
 ## Other rules
 - Where two circles touch, their shared line could be labeled in either direction. It's listed once, passing the first circle on its left, unless the other side was asked for.
+- A pulley that the belt only grazes has a wrap of 0, and not a full turn.
+- A lone pulley can't be joined to itself, so it fails with `cannot_join(0, 0)`.

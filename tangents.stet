@@ -5,8 +5,9 @@
 
 pub module
 
-part input, answer, lines
+part input, answer, lines, belts
 
+import math { tau }
 import ./solver/geometry { Shape, direction, distance }
 import ./solver/oriented { SignedCircle, spacing }
 

@@ -1,0 +1,102 @@
+// Taut belts around pulleys.
+
+part of tangents
+
+// The way that the belt goes around a pulley, and the side that it passes in doing so.
+pub table Turn     | side: Hand {
+  clockwise        | :left
+  counterclockwise | :right
+}
+
+pub data Pulley { circle: Circle, turn: Turn }
+
+// The arc where a belt lies on a pulley. The angle is in radians, from 0 to a full turn, and is
+// measured in the direction of the pulley's own turn.
+pub data Wrap { from: Point, to: Point, angle: F64, length: F64 }
+
+// `wraps[i]` lies on pulley i, and `runs[i]` leads from there to the next. The last run leads back
+// to the first pulley.
+pub data Belt { runs: List<TangentLine>, wraps: List<Wrap> }
+
+pub fn Belt.length(self) -> F64 {
+  @runs.sum(run => run.length()) + @wraps.sum(wrap => wrap.length)
+}
+
+// `cannot_join` has the positions of the first two neighbors that no single run can join. One is
+// inside the other, or they overlap and turn opposite ways, or they're the same.
+pub type BeltError = no_pulleys | cannot_join(Size, Size)
+
+pub BeltError is Shown {
+  fn text(self) -> Text {
+    match self {
+      :no_pulleys => "a belt needs pulleys"
+      :cannot_join(from, to) => "no straight run can join pulley {from} to pulley {to}"
+    }
+  }
+}
+
+// Threads a closed belt around the pulleys in order. A run isn't checked against other runs or
+// pulleys, so the belt may cross them.
+pub fn thread_belt(pulleys: [Pulley], tolerance: F64 = default_tolerance) -> Belt
+    fails InputError | BeltError {
+  check_tolerance(tolerance)
+  for at, pulley in pulleys { check_shape(:circle(pulley.circle), at, tolerance) }
+  if pulleys.is_empty() { fail BeltError.no_pulleys }
+
+  var runs = List<TangentLine>()
+  for at in 0..pulleys.size {
+    next = following(at, pulleys.size)
+    run = run_between(pulleys[at], pulleys[next], tolerance)
+      else fail BeltError.cannot_join(at, next)
+    runs.push(run)
+  }
+
+  wraps = List.filled_by(pulleys.size, at => wrap_around(at, pulleys, runs, tolerance))
+  Belt { runs, wraps }
+}
+
+fn following(at: Size, count: Size) -> Int {
+  if at + 1 == count { 0 } else { at + 1 }
+}
+
+fn preceding(at: Size, count: Size) -> Int {
+  if at == 0 { count - 1 } else { at - 1 }
+}
+
+fn run_between(first: Pulley, second: Pulley, tolerance: F64) -> TangentLine? {
+  join(first.circle, second.circle, [first.turn.side, second.turn.side], tolerance)
+}
+
+fn wrap_around(at: Size, pulleys: [Pulley], runs: [TangentLine], tolerance: F64) -> Wrap {
+  require at < pulleys.size, runs.size == pulleys.size
+
+  (previous, next) = (preceding(at, pulleys.size), following(at, pulleys.size))
+  (pulley, arriving, leaving) = (pulleys[at], runs[previous], runs[at])
+  bend = bend_between(arriving.direction, leaving.direction, pulley.turn)
+  longer_run = max(arriving.length(), leaving.length())
+
+  // A belt that leaves in line with how it came either grazes the pulley or goes all the way
+  // around. The bend's sign can't say which, since rounding decides that. It goes around only if
+  // there's no run on either side, as in a crossed belt on two pulleys that touch.
+  is_in_line = bend.abs() * max(pulley.circle.radius, longer_run) <= tolerance
+  is_enclosed = pulleys[previous].could_enclose(pulley) or pulleys[next].could_enclose(pulley)
+  angle = if not is_in_line {
+    bend.floor_mod(tau)
+  } else if longer_run == 0.0 and not is_enclosed {
+    tau + min(bend, 0.0)
+  } else {
+    max(bend, 0.0)
+  }
+
+  Wrap { from: arriving.to, to: leaving.from, angle, length: angle * pulley.circle.radius }
+}
+
+// Returns the angle between two directions, from -pi to pi. It's positive if it follows the turn.
+fn bend_between(arriving: Direction, leaving: Direction, turn: Turn) -> F64 {
+  leftward = arriving.cross(leaving).atan2(arriving.dot(leaving))
+  if turn == :counterclockwise { leftward } else { -leftward }
+}
+
+fn Pulley.could_enclose(self, other: Pulley) -> Bool {
+  @turn == other.turn and @circle.radius > other.circle.radius
+}

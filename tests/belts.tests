@@ -1,0 +1,129 @@
+import math { pi, tau }
+import tangents { Pulley, Turn, circle, point, thread_belt }
+import ./helpers { GridCircle, Motion, is_near }
+
+fn clockwise(x: F64, y: F64, radius: F64) -> Pulley {
+  Pulley { circle: circle(x, y, radius), turn: :clockwise }
+}
+
+fn counterclockwise(x: F64, y: F64, radius: F64) -> Pulley {
+  Pulley { circle: circle(x, y, radius), turn: :counterclockwise }
+}
+
+test "an open belt matches the handbook's formula" {
+  belt = thread_belt([clockwise(0, 0, 30), clockwise(100, 0, 10)])
+  slope = F64.asin((30.0 - 10.0) / 100.0)
+  expect belt.length().is_near(200.0 * slope.cos() + 40.0 * pi + 40.0 * slope, 1e-9)
+  expect belt.wraps[0].angle.is_near(pi + 2.0 * slope, 1e-12)
+  expect belt.wraps[1].angle.is_near(pi - 2.0 * slope, 1e-12)
+  expect belt.runs[0].from.y > 0.0
+}
+
+test "a crossed belt matches the handbook's formula" {
+  belt = thread_belt([clockwise(0, 0, 30), counterclockwise(100, 0, 10)])
+  slope = F64.asin((30.0 + 10.0) / 100.0)
+  expect belt.length().is_near(200.0 * slope.cos() + 40.0 * (pi + 2.0 * slope), 1e-9)
+  expect belt.wraps.all(wrap => wrap.angle.is_near(pi + 2.0 * slope, 1e-12))
+}
+
+test "a belt around pins is a polygon" {
+  belt = thread_belt([clockwise(0, 0, 0), clockwise(0, 3, 0), clockwise(4, 0, 0)])
+  expect belt.length() == 12.0
+  expect belt.wraps[0].angle.is_near(pi / 2.0, 1e-12)
+}
+
+fn moved(pulleys: [Pulley], motion: Motion) -> List<Pulley> {
+  pulleys.map(pulley => Pulley { ..pulley, circle: motion.circle(pulley.circle) })
+}
+
+test "a pulley that the belt only grazes adds nothing" (motion: Motion, is_inside: Bool) {
+  idler = if is_inside { clockwise(30, 5, 5) } else { counterclockwise(30, 15, 5) }
+  belt = thread_belt(moved([clockwise(0, 0, 10), idler, clockwise(100, 0, 10)], motion))
+  expect belt.wraps[1].angle.is_near(0, 1e-12)
+  expect belt.length().is_near(200.0 + 10.0 * tau, 1e-9)
+}
+
+test "a crossed belt goes all the way around two pulleys that touch" (motion: Motion) {
+  belt = thread_belt(moved([clockwise(0, 0, 1), counterclockwise(3, 0, 2)], motion))
+  expect belt.length().is_near(3.0 * tau, 1e-9)
+}
+
+test "a belt goes all the way around a pulley that another touches from inside" (motion: Motion) {
+  belt = thread_belt(moved([clockwise(0, 0, 3), clockwise(2, 0, 1)], motion))
+  expect belt.length().is_near(3.0 * tau, 1e-9)
+}
+
+test "the first pair that can't be joined is named" {
+  (big, within, far) = (clockwise(0, 0, 10), clockwise(1, 0, 2), clockwise(50, 0, 5))
+  expect thread_belt([far, big, within, big]) fails :cannot_join(1, 2)
+  expect thread_belt([big, far, within]) fails :cannot_join(2, 0)
+  expect thread_belt([big, counterclockwise(14, 0, 5)]) fails :cannot_join(0, 1)
+  expect thread_belt([far, big, big]) fails :cannot_join(1, 2)
+  expect thread_belt([big]) fails :cannot_join(0, 0)
+}
+
+test "bad input is refused" {
+  expect thread_belt([]) fails :no_pulleys
+  expect thread_belt([clockwise(0, 0, 1), clockwise(9, 0, -1)]) fails :negative_radius(1)
+  expect thread_belt([clockwise(0, 0, 1), clockwise(F64.nan(), 0, 1)]) fails :not_finite(1)
+  expect thread_belt([clockwise(0, 0, 1), clockwise(9, 0, 1)], 0) fails :invalid_tolerance
+}
+
+data GridPulley { circle: GridCircle, turn: Turn }
+
+fn can_join(a: GridPulley, b: GridPulley) -> Bool {
+  (first, second) = (a.circle, b.circle)
+  needed = if a.turn == b.turn {
+    first.radius - second.radius
+  } else {
+    first.radius + second.radius
+  }
+
+  a != b and 4 * ((first.x - second.x).pow(2) + (first.y - second.y).pow(2)) >= needed.pow(2)
+}
+
+// The radius is halved, so that most neighbors can be joined.
+fn GridPulley.pulley(self) -> Pulley {
+  Pulley { circle: circle(F64(@circle.x), F64(@circle.y), F64(@circle.radius) / 2.0), turn: @turn }
+}
+
+test "walking a belt's wraps and runs leads back to the start" (
+  grid: List<GridPulley>,
+  motion: Motion,
+) {
+  if grid.is_empty() { return }
+  pulleys = moved(grid.map(each => each.pulley()), motion)
+  for at in 0..grid.size {
+    next = (at + 1) % grid.size
+    if not can_join(grid[at], grid[next]) {
+      expect thread_belt(pulleys) fails :cannot_join(at, next)
+      return
+    }
+  }
+
+  belt = thread_belt(pulleys)
+  var position = belt.wraps[0].from, walked = 0.0
+  for at, pulley in pulleys {
+    (center, wrap, run) = (pulley.circle.center, belt.wraps[at], belt.runs[at])
+    expect 0.0 <= wrap.angle <= tau
+    angle = if pulley.turn == :clockwise { -wrap.angle } else { wrap.angle }
+    position = center + (position - center).rotate(point(angle.cos(), angle.sin()))
+    expect is_near(position, run.from)
+    position += run.direction * run.length()
+    walked += wrap.angle * pulley.circle.radius + run.length()
+  }
+
+  expect is_near(position, belt.wraps[0].from)
+  expect belt.length().is_near(walked, 1e-9)
+}
+
+test "a belt around a ring of 100,000 pulleys turns once" {
+  size = 100_000
+  pulleys = List.filled_by(size, at => {
+    angle = tau * F64(at) / F64(size)
+    counterclockwise(1e5 * angle.cos(), 1e5 * angle.sin(), 2)
+  })
+
+  polygon = F64(size) * 2e5 * (pi / F64(size)).sin()
+  expect thread_belt(pulleys).length().is_near(polygon + 2.0 * tau, 1e-5)
+}
