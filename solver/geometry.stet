@@ -28,13 +28,15 @@ pub fn Line.signed_distance(self, point: Point) -> F64 { @normal().dot(point - @
 // Returns how far a point is outside the circle. It's negative inside.
 pub fn Circle.signed_distance(self, point: Point) -> F64 { distance(@center, point) - @radius }
 
+pub fn Circle.is_finite(self) -> Bool { @center.is_finite() and @radius.is_finite() }
+
 pub type Shape = point(Point) | line(Line) | circle(Circle)
 
 pub fn Shape.is_finite(self) -> Bool {
   match self {
     :point(point) => point.is_finite()
     :line(line) => line.from.is_finite() and line.to.is_finite()
-    :circle(circle) => circle.center.is_finite() and circle.radius.is_finite()
+    :circle(circle) => circle.is_finite()
   }
 }
 

@@ -1,10 +1,13 @@
 // Shapes with a chosen side. Once the sides are chosen, each tangency is a single equation.
 
-import ./geometry { Direction, Point, direction, distance, midpoint }
+import ./geometry { Direction, Line, Point, direction, distance, midpoint }
 
 // A circle whose radius has a sign. Its normals point outward if that's positive, and inward if
 // it's negative. Two oriented shapes touch where they share both a point and a normal.
 pub data SignedCircle { center: Point, radius: F64 }
+
+// A point is a circle of radius 0, and a line's normal points to its left.
+pub type Oriented = circle(SignedCircle) | line(Line)
 
 pub data Tangency { point: Point, normal: Direction }
 
