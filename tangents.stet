@@ -5,11 +5,13 @@
 
 pub module
 
-part input, answer, lines, belts
+part input, answer, targets, circles, lines, belts
 
+import arrays
 import math { tau }
-import ./solver/geometry { Shape, direction, distance }
-import ./solver/oriented { SignedCircle, spacing }
+import ./solver/general
+import ./solver/geometry { Radii, Shape, direction, distance, width_of }
+import ./solver/oriented { Oriented, SignedCircle, spacing }
 
 pub type Point = geometry.Point
 pub type Direction = geometry.Direction

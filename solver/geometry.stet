@@ -19,6 +19,8 @@ pub fn direction(from: Point, to: Point) -> Direction { (to - from) / distance(f
 
 pub fn midpoint(a: Point, b: Point) -> Point { (a + b) / 2.0 }
 
+pub fn Line.reversed(self) -> Line { Line { from: @to, to: @from } }
+
 // Returns the direction that's square to the line, and points to its left.
 pub fn Line.normal(self) -> Direction { direction(@from, @to).perpendicular() }
 
@@ -30,6 +32,11 @@ pub fn Circle.signed_distance(self, point: Point) -> F64 { distance(@center, poi
 
 pub fn Circle.is_finite(self) -> Bool { @center.is_finite() and @radius.is_finite() }
 
+// A range of radii, with both its ends. It's empty if `low` is above `high`.
+pub data Radii { low: F64, high: F64 }
+
+pub fn Radii.has(self, radius: F64) -> Bool { @low <= radius <= @high }
+
 pub type Shape = point(Point) | line(Line) | circle(Circle)
 
 pub fn Shape.is_finite(self) -> Bool {
@@ -40,11 +47,40 @@ pub fn Shape.is_finite(self) -> Bool {
   }
 }
 
+pub fn Shape.distance_to(self, other: Point) -> F64 {
+  match self {
+    :point(point) => distance(point, other)
+    :line(line) => line.signed_distance(other).abs()
+    :circle(circle) => circle.signed_distance(other).abs()
+  }
+}
+
 // Returns the size of the largest number in the shape, which decides how coarsely it's rounded.
 pub fn Shape.magnitude(self) -> F64 {
   match self {
     :point(point) => point.max_abs_component()
     :line(line) => max(line.from.max_abs_component(), line.to.max_abs_component())
     :circle(circle) => max(circle.center.max_abs_component(), circle.radius)
+  }
+}
+
+// Returns the greatest distance across the shapes. A line counts as just its two points.
+pub fn width_of(shapes: [Shape]) -> F64 {
+  discs = shapes.flat_map(shape => shape.discs())
+  var width = 0.0
+  for at, a in discs {
+    for b in discs[at..] {
+      width = max(width, distance(a.center, b.center) + a.radius + b.radius)
+    }
+  }
+
+  width
+}
+
+fn Shape.discs(self) -> List<Circle> {
+  match self {
+    :point(center) => [Circle { center, radius: 0.0 }]
+    :line(line) => [line.from, line.to].map(center => Circle { center, radius: 0.0 })
+    :circle(circle) => [circle]
   }
 }

@@ -1,0 +1,123 @@
+// Circles that touch three points, lines or circles, which is the problem of Apollonius.
+
+part of tangents
+
+// The contacts are in the same order as the targets.
+pub data TangentCircle { circle: Circle, contacts: [Contact; 3] }
+
+// Returns the solution's label. Two different solutions can have the same one.
+pub fn TangentCircle.sides(self) -> [Side; 3] { arrays.map(@contacts, contact => contact.side) }
+
+// Returns the distance from a point to the circle's outline.
+pub fn TangentCircle.distance_to(self, other: Point) -> F64 { @circle.signed_distance(other).abs() }
+
+// Returns the circles that touch all three targets, nearest to the hint first, or else smallest
+// first. A point, a straight line and a circle that was given don't count as solutions.
+pub fn tangent_circles(
+  targets: [Target; 3],
+  hint: Point? = none,
+  tolerance: F64 = default_tolerance,
+) -> Answer<TangentCircle> fails InputError {
+  check_tolerance(tolerance)
+  check_hint(hint)
+  shapes = arrays.map(targets, target => target.shape())
+  for at, shape in shapes { check_shape(shape, at, tolerance) }
+
+  radii = allowed_radii(targets, tolerance)
+  width = width_of(shapes)
+  var candidates = List<TangentCircle>()
+  for orientations in every_orientation(targets) {
+    for root in general.solve(orientations) {
+      if not radii.has(root.radius) { continue }
+      candidate = labeled(root, targets, orientations)
+      if not candidate.is_straight(width, tolerance) { candidates.push(candidate) }
+    }
+  }
+
+  solutions = placeable(candidates, shapes, tolerance)
+  if not solutions.all(solution => solution.solves(targets, tolerance)) {
+    panic("a tangent circle misses its targets")
+  }
+
+  arrange(solutions, (a, b) => a.is_same(b, tolerance), solution => solution.rank(hint))
+}
+
+fn every_orientation(targets: [Target; 3]) -> List<[Oriented; 3]> {
+  [firsts, seconds, thirds] = arrays.map(targets, target => target.orientations())
+  var combinations = List<[Oriented; 3]>()
+  for first in firsts {
+    for second in seconds {
+      for third in thirds { combinations.push([first, second, third]) }
+    }
+  }
+
+  combinations
+}
+
+// A solution is larger than a point and any circle that it's around, and smaller than any that it's
+// inside.
+fn allowed_radii(targets: [Target; 3], tolerance: F64) -> Radii {
+  var low = tolerance, high = F64.infinity()
+  for target in targets {
+    if target is :around(given) { low = max(low, given.radius + tolerance) }
+    if target is :inside(given) { high = min(high, given.radius - tolerance) }
+  }
+
+  Radii { low, high }
+}
+
+fn labeled(root: Circle, targets: [Target; 3], orientations: [Oriented; 3]) -> TangentCircle {
+  contacts = arrays.map([0, 1, 2], at => targets[at].contact(root, orientations[at]))
+  TangentCircle { circle: root, contacts }
+}
+
+// Whether this is really a straight line, which rounding has bent into a huge circle. That's so if
+// it turns so little between its contacts that an arc across the whole drawing, turning as much,
+// would bow by no more than the tolerance.
+fn TangentCircle.is_straight(self, width: F64, tolerance: F64) -> Bool {
+  [a, b, c] = arrays.map(@contacts, contact => direction(contact.point, @circle.center))
+  turn = max(distance(a, b), max(distance(b, c), distance(c, a)))
+  turn * width / 8.0 <= tolerance
+}
+
+// A circle whose center is this many of the drawing's widths away is of no use in the drawing.
+const remote_widths = 1000.0
+
+// Returns the solutions that floats can place within the tolerance. Nearly parallel objects often
+// have an enormous solution beside the ordinary ones, which shouldn't be lost on its account. Any
+// other loss is a failure, as is one that would look like "no solution".
+fn placeable(candidates: [TangentCircle], shapes: [Shape; 3], tolerance: F64) -> List<TangentCircle>
+    fails InputError {
+  var solutions = List<TangentCircle>()
+  for candidate in candidates {
+    if can_place(:circle(candidate.circle), tolerance) {
+      solutions.push(candidate)
+    } else if not is_remote(candidate.circle.center, shapes) {
+      fail :tolerance_too_fine
+    }
+  }
+
+  if solutions.is_empty() and not candidates.is_empty() { fail :tolerance_too_fine }
+  solutions
+}
+
+fn is_remote(center: Point, shapes: [Shape; 3]) -> Bool {
+  [a, b, c] = shapes
+  width_of([a, b, c, :point(center)]) > remote_widths * width_of(shapes)
+}
+
+fn TangentCircle.solves(self, targets: [Target; 3], tolerance: F64) -> Bool {
+  every at in 0..3 {
+    targets[at].allows(@contacts[at].side)
+      and touches(@circle, targets[at].shape(), @contacts[at], tolerance)
+  }
+}
+
+fn TangentCircle.is_same(self, other: TangentCircle, tolerance: F64) -> Bool {
+  distance(@circle.center, other.circle.center) <= tolerance
+    and @circle.radius.is_near(other.circle.radius, tolerance)
+}
+
+fn TangentCircle.rank(self, hint: Point?) -> F64 {
+  if hint is some(near) { @distance_to(near) } else { @circle.radius }
+}
