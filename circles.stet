@@ -27,10 +27,13 @@ pub fn tangent_circles(
   width = width_of(shapes)
   var candidates = List<TangentCircle>()
   for orientations in every_orientation(targets) {
-    for root in general.solve(orientations) {
-      if not radii.has(root.radius) { continue }
-      candidate = labeled(root, targets, orientations)
-      if not candidate.is_straight(width, tolerance) { candidates.push(candidate) }
+    match apollonius.solve(orientations, width, tolerance) {
+      :family(ranges) => if ranges.any(range => range.overlaps(radii)) { return :infinitely_many }
+      :isolated(roots) => for root in roots {
+        if not radii.has(root.radius) { continue }
+        candidate = labeled(root, targets, orientations)
+        if not candidate.is_straight(width, tolerance) { candidates.push(candidate) }
+      }
     }
   }
 

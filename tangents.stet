@@ -9,7 +9,7 @@ part input, answer, targets, circles, lines, belts
 
 import arrays
 import math { tau }
-import ./solver/general
+import ./solver/apollonius
 import ./solver/geometry { Radii, Shape, direction, distance, width_of }
 import ./solver/oriented { Oriented, SignedCircle, spacing }
 

@@ -37,6 +37,8 @@ pub data Radii { low: F64, high: F64 }
 
 pub fn Radii.has(self, radius: F64) -> Bool { @low <= radius <= @high }
 
+pub fn Radii.overlaps(self, other: Radii) -> Bool { max(@low, other.low) <= min(@high, other.high) }
+
 pub type Shape = point(Point) | line(Line) | circle(Circle)
 
 pub fn Shape.is_finite(self) -> Bool {

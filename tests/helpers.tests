@@ -1,4 +1,4 @@
-import tangents { Answer, Circle, Point, circle, point }
+import tangents { Answer, Circle, Line, Point, Target, circle, point }
 
 pub fn found<Solution: Owned>(take answer: Answer<Solution>) -> List<Solution> {
   match take answer {
@@ -36,4 +36,21 @@ pub fn Motion.point(self, original: Point) -> Point {
 
 pub fn Motion.circle(self, original: Circle) -> Circle {
   Circle { ..original, center: @point(original.center) }
+}
+
+fn Motion.line(self, original: Line) -> Line {
+  Line { from: @point(original.from), to: @point(original.to) }
+}
+
+pub fn Motion.target(self, original: Target) -> Target {
+  match original {
+    :point(given) => :point(@point(given))
+    :line(given) => :line(@line(given))
+    :left_of(given) => :left_of(@line(given))
+    :right_of(given) => :right_of(@line(given))
+    :circle(given) => :circle(@circle(given))
+    :outside(given) => :outside(@circle(given))
+    :inside(given) => :inside(@circle(given))
+    :around(given) => :around(@circle(given))
+  }
 }

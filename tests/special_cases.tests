@@ -1,0 +1,61 @@
+// Objects that touch, coincide or are parallel. Each drawing is turned and moved first, so that
+// this holds only to within rounding.
+
+import arrays
+import tangents { Answer, TangentCircle, Target, circle, line, point, tangent_circles }
+import ./helpers { Motion, found }
+
+fn Motion.solve(self, targets: [Target; 3]) -> Answer<TangentCircle> {
+  tangent_circles(arrays.map(targets, target => @target(target)))
+}
+
+fn Motion.radii(self, targets: [Target; 3]) -> List<F64> {
+  found(@solve(targets)).map(solution => solution.circle.radius.round_to(4))
+}
+
+const floor = line(0, 0, 1, 0)
+const ceiling = line(0, 4, 1, 4)
+
+test "three circles that touch each other have Descartes' two solutions" (motion: Motion) {
+  (a, b, c) = (circle(0, 0, 1), circle(3, 0, 2), circle(0, 4, 3))
+  expect motion.radii([:circle(a), :circle(b), :circle(c)]) == [F64.round_to(6.0 / 23.0, 4), 6.0]
+}
+
+test "a point on a line is where the solution touches it" (motion: Motion) {
+  for height in [-0.99e-6, 0.0, 0.99e-6] {
+    expect motion.radii([:line(floor), :point(point(0, height)), :point(point(3, 1))]) == [5.0]
+  }
+}
+
+test "a circle between parallel lines has a neighbor on each side" (motion: Motion) {
+  expect motion.radii([:line(floor), :line(ceiling), :circle(circle(0, 2, 2))]) == [2.0, 2.0]
+  expect motion.radii([:line(floor), :line(ceiling), :line(line(0, 0, 1, 1))]) == [2.0, 2.0]
+}
+
+test "points, lines and the given circles aren't solutions" (motion: Motion) {
+  (upright, slanted, high) = (line(0, 0, 0, 1), line(1, 1, 2, 2), line(0, 9, 1, 9))
+  expect motion.solve([:line(floor), :line(upright), :line(slanted)]) is :no_solution
+  expect motion.solve([:line(floor), :line(ceiling), :line(high)]) is :no_solution
+
+  (a, b) = (Target.point(point(5, 0)), Target.point(point(-5, 0)))
+  expect motion.solve([:line(floor), a, b]) is :no_solution
+  expect motion.solve([:circle(circle(0, 0, 5)), a, b]) is :no_solution
+}
+
+test "objects that touch at one point have infinitely many, if the sides allow" (motion: Motion) {
+  (small, large) = (circle(0, 1, 1), circle(0, 3, 3))
+  expect motion.solve([:line(floor), :circle(small), :circle(large)]) is :infinitely_many
+  expect motion.solve([:line(floor), :around(small), :inside(large)]) is :infinitely_many
+  expect motion.solve([:line(floor), :inside(small), :around(large)]) is :no_solution
+  expect motion.solve([:left_of(floor), :outside(small), :circle(large)]) is :no_solution
+}
+
+test "an object that's given twice leaves infinitely many, or none" (motion: Motion) {
+  (ring, within, beyond) = (circle(0, 0, 2), Target.point(point(1, 0)), Target.point(point(5, 0)))
+  expect motion.solve([within, within, beyond]) is :infinitely_many
+  expect motion.solve([:inside(ring), within, :circle(ring)]) is :infinitely_many
+  expect motion.solve([:inside(ring), beyond, :circle(ring)]) is :no_solution
+  expect motion.solve([:inside(ring), :outside(ring), :line(floor)]) is :no_solution
+  expect motion.solve([:line(ceiling), :line(floor), :left_of(floor)]) is :infinitely_many
+  expect motion.solve([:line(ceiling), :line(floor), :right_of(floor)]) is :no_solution
+}
