@@ -67,13 +67,28 @@ fn plane_of(shape: Oriented, origin: SignedCircle) -> Plane {
 fn mirrored(vector: Vector) -> Vector { Vector { ..vector, z: vector.z.negated() } }
 
 // Cramer's rule. The result isn't finite unless the planes meet in exactly one point.
-fn meet_planes(a: Plane, b: Plane, c: Plane) -> Vector {
+fn meet_planes(a: Plane, second: Plane, third: Plane) -> Vector {
+  b = second.square_to(a)
+  c = third.square_to(a).square_to(b)
   (ab, bc, ca) = (a.normal.cross(b.normal), b.normal.cross(c.normal), c.normal.cross(a.normal))
   total = bc.scaled(a.offset).plus(ca.scaled(b.offset)).plus(ab.scaled(c.offset))
   total.scaled(Wide(1.0).over(a.normal.dot(bc)))
 }
 
-fn meet_cone(first: Plane, second: Plane) -> List<Vector> {
+// Turns the plane about the line that it shares with another, until the two are square. Shapes that
+// are nearly the same give planes that are nearly parallel, and a point that was worked out from
+// those directly would stray from them.
+fn Plane.square_to(self, other: Plane) -> Plane {
+  share = @normal.dot(other.normal).over(other.normal.dot(other.normal)).negated()
+  Plane {
+    normal: @normal.plus(other.normal.scaled(share)),
+    offset: @offset.plus(other.offset.times(share)),
+  }
+}
+
+fn meet_cone(first: Plane, slanted: Plane) -> List<Vector> {
+  second = slanted.square_to(first)
+
   // The planes share the line start + t * along, which is on the cone where a t² + 2 b t + c = 0.
   along = first.normal.cross(second.normal)
   if along.dot(along).rounded() == 0.0 { return [] }

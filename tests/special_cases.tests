@@ -59,3 +59,19 @@ test "an object that's given twice leaves infinitely many, or none" (motion: Mot
   expect motion.solve([:line(ceiling), :line(floor), :left_of(floor)]) is :infinitely_many
   expect motion.solve([:line(ceiling), :line(floor), :right_of(floor)]) is :no_solution
 }
+
+// Fuzzing found this one and the next, which used up all of the solver's digits.
+test "two circles that are nearly the same, and nearly touch a third" {
+  a = circle(1.341534607923187e-83, -1.341803684461419e-83, 1.000000000023174e-85)
+  b = circle(1.3828848981486177e-83, -1.3699133535834482e-83, 4.0000000000520224e-85)
+  c = circle(1.3828848981495039e-83, -1.369913353583244e-83, 4e-85)
+  answer = tangent_circles([:outside(a), :inside(b), :inside(c)], tolerance: 2.786e-97)
+  expect found(answer).size == 2
+}
+
+test "three lines that are nearly the same, and meet at one point" {
+  a = line(-1, -1, 0.9999999999998457, 0)
+  b = line(-1, -1, 1.0000000000011622, 0)
+  c = line(-1, -1, 1, 5.907268403314062e-13)
+  expect tangent_circles([:line(a), :line(b), :line(c)], tolerance: 2.4e-13) is :no_solution
+}
