@@ -5,17 +5,38 @@ part of tangents
 // The list in `found` is never empty.
 pub type Answer<Solution: Owned> = no_solution | infinitely_many | found(List<Solution>)
 
-// Keeps the first of each group of duplicates, and puts the lowest rank first.
+// Puts the lowest rank first, and keeps only the first of each group of duplicates. A rank is a
+// length's `ordered_bits`, since those are totally ordered and floats aren't.
 fn arrange<Solution: Owned + Copy>(
   candidates: [Solution],
   is_duplicate: pure fn(Solution, Solution) -> Bool,
-  rank: pure fn(Solution) -> F64,
+  rank: pure fn(Solution) -> u64,
 ) -> Answer<Solution> {
-  var solutions = List<Solution>()
-  for candidate in candidates {
+  claim result is not :infinitely_many
+  claim (result is :no_solution) == candidates.is_empty()
+  claim if result is :found(list) {
+    not list.is_empty() and every kept in list {
+      any each in candidates { identical(each, kept) }
+    }
+  }
+
+  claim if result is :found(list) {
+    every at, later in list {
+      every earlier in list[..at] {
+        not is_duplicate(earlier, later) and rank(earlier) <= rank(later)
+      }
+    }
+  }
+
+  var ranked = copy candidates, solutions = List<Solution>()
+  ranked.sort_with((a, b) => rank(a) < rank(b))
+  for at, candidate in ranked {
+    invariant every kept in solutions {
+      every rest in ranked[at..] { rank(kept) <= rank(rest) }
+    }
+
     if not solutions.any(kept => is_duplicate(kept, candidate)) { solutions.push(candidate) }
   }
 
-  solutions.sort_with((a, b) => rank(a) < rank(b))
   if solutions.is_empty() { :no_solution } else { :found(solutions) }
 }

@@ -39,12 +39,41 @@ pub BeltError is Shown {
 // pulleys, so the belt may cross them.
 pub fn thread_belt(pulleys: [Pulley], tolerance: F64 = default_tolerance) -> Belt
     fails InputError | BeltError {
+  claim if succeeds {
+    result.runs.size == pulleys.size and result.wraps.size == pulleys.size
+  }
+
+  claim if succeeds {
+    every at, run in result.runs {
+      run.joins(pulleys[at], pulleys[(at + 1) % pulleys.size], tolerance)
+    }
+  }
+
+  // The belt has no gaps.
+  claim if succeeds {
+    every at, run in result.runs {
+      identical(result.wraps[at].to, run.from)
+        and identical(run.to, result.wraps[(at + 1) % pulleys.size].from)
+    }
+  }
+
+  claim if fails :no_pulleys { pulleys.is_empty() }
+  claim if fails :cannot_join(from, to) {
+    from < pulleys.size
+      and to == (from + 1) % pulleys.size
+      and run_between(pulleys[from], pulleys[to], tolerance) is none
+  }
+
   check_tolerance(tolerance)
   for at, pulley in pulleys { check_shape(:circle(pulley.circle), at, tolerance) }
   if pulleys.is_empty() { fail BeltError.no_pulleys }
 
   var runs = List<TangentLine>()
   for at in 0..pulleys.size {
+    invariant every i, run in runs {
+      run.joins(pulleys[i], pulleys[following(i, pulleys.size)], tolerance)
+    }
+
     next = following(at, pulleys.size)
     run = run_between(pulleys[at], pulleys[next], tolerance)
       else fail BeltError.cannot_join(at, next)
@@ -53,6 +82,10 @@ pub fn thread_belt(pulleys: [Pulley], tolerance: F64 = default_tolerance) -> Bel
 
   wraps = List.filled_by(pulleys.size, at => wrap_around(at, pulleys, runs, tolerance))
   Belt { runs, wraps }
+}
+
+spec fn TangentLine.joins(self, first: Pulley, second: Pulley, tolerance: F64) -> Bool {
+  @sides == [first.turn.side, second.turn.side] and @touches(first.circle, second.circle, tolerance)
 }
 
 fn following(at: Size, count: Size) -> Int {

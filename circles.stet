@@ -18,6 +18,18 @@ pub fn tangent_circles(
   hint: Point? = none,
   tolerance: F64 = default_tolerance,
 ) -> Answer<TangentCircle> fails InputError {
+  claim if succeeds and result is :found(list) {
+    not list.is_empty() and every solution in list { solution.solves(targets, tolerance) }
+  }
+
+  claim if succeeds and result is :found(list) {
+    every at, later in list {
+      every earlier in list[..at] {
+        not earlier.is_same(later, tolerance) and earlier.rank(hint) <= later.rank(hint)
+      }
+    }
+  }
+
   check_tolerance(tolerance)
   check_hint(hint)
   shapes = arrays.map(targets, target => target.shape())
@@ -121,6 +133,7 @@ fn TangentCircle.is_same(self, other: TangentCircle, tolerance: F64) -> Bool {
     and @circle.radius.is_near(other.circle.radius, tolerance)
 }
 
-fn TangentCircle.rank(self, hint: Point?) -> F64 {
-  if hint is some(near) { @distance_to(near) } else { @circle.radius }
+fn TangentCircle.rank(self, hint: Point?) -> u64 {
+  length = if hint is some(near) { @distance_to(near) } else { @circle.radius }
+  length.ordered_bits()
 }

@@ -26,6 +26,20 @@ pub fn tangent_lines(
   hint: Point? = none,
   tolerance: F64 = default_tolerance,
 ) -> Answer<TangentLine> fails InputError {
+  claim if succeeds and result is :found(list) {
+    not list.is_empty() and every tangent in list {
+      tangent.touches(first, second, tolerance) and allows(first_side, second_side, tangent.sides)
+    }
+  }
+
+  claim if succeeds and result is :found(list) {
+    every at, later in list {
+      every earlier in list[..at] {
+        not earlier.is_same(later, tolerance) and earlier.rank(hint) <= later.rank(hint)
+      }
+    }
+  }
+
   check_tolerance(tolerance)
   check_hint(hint)
   check_shape(:circle(first), 0, tolerance)
@@ -33,7 +47,11 @@ pub fn tangent_lines(
 
   var candidates = List<TangentLine>()
   for sides in side_pairs {
-    if not (allows(first_side, sides[0]) and allows(second_side, sides[1])) { continue }
+    invariant every tangent in candidates {
+      tangent.touches(first, second, tolerance) and allows(first_side, second_side, tangent.sides)
+    }
+
+    if not allows(first_side, second_side, sides) { continue }
     if spacing(passed_on(sides[0], first), passed_on(sides[1], second), tolerance) is :same {
       return :infinitely_many
     }
@@ -51,10 +69,14 @@ const side_pairs: [[Hand; 2]; 4] = [
   [:right, :left],
 ]
 
-fn allows(wanted: Hand?, side: Hand) -> Bool { wanted is none or wanted == side }
+fn allows(first_side: Hand?, second_side: Hand?, sides: [Hand; 2]) -> Bool {
+  (first_side is none or first_side == sides[0])
+    and (second_side is none or second_side == sides[1])
+}
 
-fn TangentLine.rank(self, hint: Point?) -> F64 {
-  if hint is some(near) { @distance_to(near) } else { @length() }
+fn TangentLine.rank(self, hint: Point?) -> u64 {
+  length = if hint is some(near) { @distance_to(near) } else { @length() }
+  length.ordered_bits()
 }
 
 fn TangentLine.is_same(self, other: TangentLine, tolerance: F64) -> Bool {
@@ -69,6 +91,10 @@ fn passed_on(side: Hand, given: Circle) -> SignedCircle {
 
 // Returns the line that passes two circles on the given sides, if there's exactly one.
 fn join(first: Circle, second: Circle, sides: [Hand; 2], tolerance: F64) -> TangentLine? {
+  claim if result is some(found) {
+    found.sides == sides and found.touches(first, second, tolerance)
+  }
+
   a = passed_on(sides[0], first)
   b = passed_on(sides[1], second)
   (from, to, normal) = match spacing(a, b, tolerance) {
