@@ -6,7 +6,7 @@ part of tangents
 pub data TangentCircle { circle: Circle, contacts: [Contact; 3] }
 
 // Returns the solution's label. Two different solutions can have the same one.
-pub fn TangentCircle.sides(self) -> [Side; 3] { arrays.map(@contacts, contact => contact.side) }
+pub fn TangentCircle.sides(self) -> [Side; 3] { triples.map(@contacts, contact => contact.side) }
 
 // Returns the distance from a point to the circle's outline.
 pub fn TangentCircle.distance_to(self, other: Point) -> F64 { @circle.signed_distance(other).abs() }
@@ -32,7 +32,7 @@ pub fn tangent_circles(
 
   check_tolerance(tolerance)
   check_hint(hint)
-  shapes = arrays.map(targets, target => target.shape())
+  shapes = triples.map(targets, target => target.shape())
   for at, shape in shapes { check_shape(shape, at, tolerance) }
 
   radii = allowed_radii(targets, tolerance)
@@ -58,7 +58,7 @@ pub fn tangent_circles(
 }
 
 fn every_orientation(targets: [Target; 3]) -> List<[Oriented; 3]> {
-  [firsts, seconds, thirds] = arrays.map(targets, target => target.orientations())
+  [firsts, seconds, thirds] = triples.map(targets, target => target.orientations())
   var combinations = List<[Oriented; 3]>()
   for first in firsts {
     for second in seconds {
@@ -82,7 +82,7 @@ fn allowed_radii(targets: [Target; 3], tolerance: F64) -> Radii {
 }
 
 fn labeled(root: Circle, targets: [Target; 3], orientations: [Oriented; 3]) -> TangentCircle {
-  contacts = arrays.map([0, 1, 2], at => targets[at].contact(root, orientations[at]))
+  contacts = triples.map([0, 1, 2], at => targets[at].contact(root, orientations[at]))
   TangentCircle { circle: root, contacts }
 }
 
@@ -90,7 +90,7 @@ fn labeled(root: Circle, targets: [Target; 3], orientations: [Oriented; 3]) -> T
 // it turns so little between its contacts that an arc across the whole drawing, turning as much,
 // would bow by no more than the tolerance.
 fn TangentCircle.is_straight(self, width: F64, tolerance: F64) -> Bool {
-  [a, b, c] = arrays.map(@contacts, contact => direction(contact.point, @circle.center))
+  [a, b, c] = triples.map(@contacts, contact => direction(contact.point, @circle.center))
   turn = max(distance(a, b), max(distance(b, c), distance(c, a)))
   turn * width / 8.0 <= tolerance
 }

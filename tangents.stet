@@ -7,11 +7,11 @@ pub module
 
 part input, answer, targets, circles, lines, belts
 
-import arrays
 import math { tau }
 import ./solver/apollonius
 import ./solver/geometry { Radii, Shape, direction, distance, width_of }
 import ./solver/oriented { Oriented, SignedCircle, spacing }
+import ./solver/triples
 
 pub type Point = geometry.Point
 pub type Direction = geometry.Direction

@@ -4,10 +4,10 @@
 // full of such pairs, and rounding would turn their one solution into two or none. So they're
 // recognized first, within the tolerance, and solved on their own.
 
-import arrays
 import ./general
 import ./geometry { Circle, Line, Radii, distance }
 import ./oriented { Oriented, SignedCircle, Tangency, spacing }
+import ./triples
 
 // A `family` has solutions of every radius in its ranges. In either case, only those with a
 // positive radius are on the right sides.
@@ -20,7 +20,7 @@ type Relation = same | touching(Tangency) | parallel | unrelated
 pub fn solve(shapes: [Oriented; 3], width: F64, tolerance: F64) -> Roots {
   // Each relation is at the position of the shape that isn't part of it.
   [a, b, c] = shapes
-  relations = arrays.map([(b, c), (c, a), (a, b)], ((x, y)) => relation(x, y, width, tolerance))
+  relations = triples.map([(b, c), (c, a), (a, b)], ((x, y)) => relation(x, y, width, tolerance))
   if relations.has(:parallel) { return :isolated([]) }
 
   // If all three touch at one point, so does a circle of any size.

@@ -2,10 +2,10 @@
 // radius and a side are chosen, each object confines the center to a line or a circle, its locus.
 // The solutions of that radius are wherever three loci meet.
 
-import arrays
 import math { pi }
 import random { Rng }
 import tangents { Circle, Line, Point, Target, circle, point, tangent_circles }
+import ../solver/triples
 import ./helpers { Motion, count, found }
 
 // A straight locus is the points whose dot product with a unit vector is a number.
@@ -74,7 +74,7 @@ fn chord(center: Point, radius: F64, normal: Point, offset: F64) -> List<Point> 
 
 // Returns the centers of the solutions with one radius, or none if they fill a whole locus.
 fn centers(targets: [Target; 3], radius: F64) -> List<Point>? {
-  [firsts, seconds, thirds] = arrays.map(targets, target => loci(target, radius))
+  [firsts, seconds, thirds] = triples.map(targets, target => loci(target, radius))
   var all = List<Point>()
   for a in firsts {
     for b in seconds {
@@ -132,7 +132,7 @@ fn grid_target(shape_seed: u64, side: Int) -> Target {
 fn grid_targets(edit rng: Rng) -> [Target; 3] {
   var seeds = [rng.next(), rng.next(), rng.next()]
   if rng.chance(0.3) { seeds[rng.below(3)] = seeds[rng.below(3)] }
-  arrays.map(seeds, seed => grid_target(seed, rng.below(5)))
+  triples.map(seeds, seed => grid_target(seed, rng.below(5)))
 }
 
 test "there are infinitely many exactly when the model finds a family" {

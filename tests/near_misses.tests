@@ -1,8 +1,8 @@
 // Drawings that miss a special case by about the tolerance, where rounding does the most harm.
 
-import arrays
 import random { Rng }
 import tangents { Contact, Circle, Target, circle, line, point, tangent_circles }
+import ../solver/triples
 
 // Returns a shape from a tiny grid, with about half of its numbers nudged.
 fn nudged_target(shape_seed: u64, nudge: F64, edit rng: Rng) -> Target {
@@ -43,7 +43,7 @@ test "there are at most eight solutions, and each touches as its label says" (se
       if rng.chance(0.3) { seeds[at] = seeds[at - 1] }
     }
 
-    targets = arrays.map(seeds, each => nudged_target(each, nudge, edit rng))
+    targets = triples.map(seeds, each => nudged_target(each, nudge, edit rng))
     answer = tangent_circles(targets, tolerance: tolerance) catch :tolerance_too_fine { continue }
     :found(solutions) = answer else continue
     expect solutions.size <= 8

@@ -1,12 +1,12 @@
 // Objects that touch, coincide or are parallel. Each drawing is turned and moved first, so that
 // this holds only to within rounding.
 
-import arrays
 import tangents { Answer, TangentCircle, Target, circle, line, point, tangent_circles }
+import ../solver/triples
 import ./helpers { Motion, found }
 
 fn Motion.solve(self, targets: [Target; 3]) -> Answer<TangentCircle> {
-  tangent_circles(arrays.map(targets, target => @target(target)))
+  tangent_circles(triples.map(targets, target => @target(target)))
 }
 
 fn Motion.radii(self, targets: [Target; 3]) -> List<F64> {
