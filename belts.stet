@@ -19,7 +19,7 @@ pub data Wrap { from: Point, to: Point, angle: F64, length: F64 }
 pub data Belt { runs: List<TangentLine>, wraps: List<Wrap> }
 
 pub fn Belt.length(self) -> F64 {
-  @runs.sum(run => run.length()) + @wraps.sum(wrap => wrap.length)
+  math.exact_sum(@runs.map(run => run.length()) + @wraps.map(wrap => wrap.length))
 }
 
 // `cannot_join` has the positions of the first two neighbors that no single run can join. One is

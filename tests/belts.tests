@@ -125,5 +125,5 @@ test "a belt around a ring of 100,000 pulleys turns once" {
   })
 
   polygon = F64(size) * 2e5 * (pi / F64(size)).sin()
-  expect thread_belt(pulleys).length().is_near(polygon + 2.0 * tau, 1e-5)
+  expect thread_belt(pulleys).length().is_near(polygon + 2.0 * tau, 1e-8)
 }
