@@ -4,6 +4,7 @@
 - Should a belt that collides with something be refused? The spec only names pairs that can't be joined, and a crossed belt is legitimate. So a run may cross another run or a third pulley, and an idler that the belt doesn't reach gets a loop of nearly a full turn.
 - Is "nearest to a hint" measured to a solution's outline or to its center? It's the outline here, since that's what a person points at.
 - Does a given circle touch itself? Here it doesn't, since it would have no side and no contact point.
+- What should become of a solution that's too large for floats to place within the tolerance? It can't be returned, so the call fails, unless it's far outside the drawing and there are others. Then it's left out, which is the one exception to rule 3. README.md has the limits.
 
 ## Rules that must always hold
 1. Every solution touches each object that I gave within the tolerance, at its contact point and on the side that its label states.
@@ -18,3 +19,7 @@
 - Where two circles touch, their shared line could be labeled in either direction. It's listed once, passing the first circle on its left, unless the other side was asked for.
 - A pulley that the belt only grazes has a wrap of 0, and not a full turn.
 - A lone pulley can't be joined to itself, so it fails with `cannot_join(0, 0)`.
+- A drawing's width is the greatest distance across its objects, where a line counts as its two points. Lines are parallel if they drift by no more than the tolerance over that width.
+- A line whose two points are within the tolerance of each other is refused.
+- If any allowed combination of sides has infinitely many solutions, so does the whole answer.
+- A solution is `outside` a circle of radius 0, unless `around` was asked for.

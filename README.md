@@ -1,3 +1,82 @@
 # tangents
 
-A Stet package that constructs circles touching three points, lines or circles, lines touching two circles, and taut belts around pulleys.
+A Stet package for drafting tools. It constructs the circles that touch any three points, lines or circles, the lines that touch two circles, and taut belts around pulleys. Each solution comes with its contact points, and is labeled by the side that it takes of each object.
+
+Add it with `stet add PATH/TO/THIS/FOLDER drafting/tangents`. It needs no permissions.
+
+```stet
+import drafting/tangents { Pulley, Target, circle, line, point, tangent_circles, tangent_lines, thread_belt }
+
+fn main() {
+  // A ball that rests on the floor, and leans on a wall and a pipe.
+  (floor, wall, pipe) = (line(0, 0, 1, 0), line(0, 0, 0, 1), circle(6, 5, 3))
+  targets: [Target; 3] = [:left_of(floor), :line(wall), :outside(pipe)]
+  match tangent_circles(targets, hint: point(1, 1)) {
+    :no_solution => Console.print("no ball fits")
+    :infinitely_many => Console.print("these objects don't fix the ball")
+    :found(balls) => for ball in balls {
+      Console.print("radius {ball.circle.radius.to_fixed(2)}, {ball.sides()}")
+    }
+  }
+
+  // A plank across the top of two pipes.
+  if tangent_lines(circle(0, 0, 1), pipe, :left, :left) is :found(planks) {
+    Console.print("plank {planks[0].length().to_fixed(2)}")
+  }
+
+  // A drive with an idler that presses on the back of its belt.
+  belt = thread_belt([
+    Pulley { circle: circle(0, 0, 30), turn: :clockwise },
+    Pulley { circle: circle(60, 20, 8), turn: :counterclockwise },
+    Pulley { circle: circle(100, 0, 15), turn: :clockwise },
+  ])
+
+  degrees = belt.wraps.map(wrap => wrap.angle.to_degrees().round())
+  Console.print("belt {belt.length().to_fixed(2)}, wraps {degrees}")
+}
+```
+```text
+radius 2.00, [left, right, outside]
+radius 26.00, [left, right, outside]
+plank 7.55
+belt 345.44, wraps [207, 23, 176]
+```
+That's examples/basic.stet. For a picture of six constructions, run `stet build examples/gallery.stet -o tmp/gallery && tmp/gallery > tmp/gallery.svg`.
+
+## Calls
+| Call | What it returns |
+|-|-|
+| `tangent_circles(targets, hint, tolerance)` | An `Answer` of up to eight solutions, each with its `circle` and three `contacts`, which have a `point` and a `side`. |
+| `tangent_lines(first, second, first_side, second_side, hint, tolerance)` | An `Answer` of up to four lines, each with its contact points `from` and `to`, its `direction` and its `sides`. |
+| `thread_belt(pulleys, tolerance)` | A `Belt` with its `runs`, `wraps` and `length()`. It fails with `cannot_join(i, j)` if no run can join two neighbors. It doesn't look for collisions, so a run may cross another run or a third pulley. |
+
+The sides, hint and tolerance are optional. An `Answer` is `no_solution`, `infinitely_many` or `found(list)`. The solution whose outline is nearest to the hint is first, and without a hint the smallest is. A radius may be 0, for a pin or the tangents from a point. Bad input fails with an `InputError`.
+
+## Sides
+A side always says where the solution lies. The y axis points up, so on a screen where it points down, left, right and clockwise are mirrored.
+
+| Object | For any side | For one side | Labels |
+|-|-|-|-|
+| Point | `:point(p)` | | `through` |
+| Line, seen from its first point | `:line(l)` | `:left_of(l)`, `:right_of(l)` | `left`, `right` |
+| Circle | `:circle(c)` | `:outside(c)`, `:inside(c)`, `:around(c)` | `outside`, `inside`, `around` |
+
+A tangent line passes each circle on the `:left` or the `:right`, as seen going from the first to the second.
+
+## Tolerance
+The tolerance is a distance in your own units, and is 1e-6 unless you give one. Objects that touch, coincide or lie in line within it are treated as doing so exactly, so one construction's results can be another's targets.
+
+- A point, a straight line and a circle that you gave don't count as tangent circles. So three points in a row have no solution.
+- Floats can only keep to the tolerance for numbers up to 1e14 times its size. A larger number, in the input or in a solution, fails with `tolerance_too_fine`.
+- There's one exception. Nearly parallel objects can have an enormous solution beside the ordinary ones. If it's beyond that limit, and its center is about 1,000 times the drawing's width away or more, it's left out and the others are returned. A coarser tolerance raises the limit.
+
+## What's proved, checked and tested
+**Proved,** for every call that returns:
+- A belt has exactly one run and one wrap per pulley, each of which ends where the next begins. `cannot_join` names two neighbors for which no run was found.
+- A `found` list is never empty, has no two solutions that are the same within the tolerance, and is in order of the computed distance from the hint.
+
+**Checked on every call,** and it's proved that no answer skips the check: each circle, line and run touches each of its objects within the tolerance, at its contact point and on the side that its label states. That's also the side that you asked for. The check is in floats, and a wrong answer would be a panic.
+
+**Only tested:**
+- That no solution or run is missed, that good input isn't refused, and that `no_solution` and `infinitely_many` are right. The tests plant circles with every label, and compare with a separate model on grids full of special cases, which they also turn and move.
+- A belt's length and wrap angles, against handbook formulas and by walking around it.
