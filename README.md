@@ -80,3 +80,4 @@ The tolerance is a distance in your own units, and is 1e-6 unless you give one. 
 **Only tested:**
 - That no solution or run is missed, that good input isn't refused, and that `no_solution` and `infinitely_many` are right. The tests plant circles with every label, and compare with a separate model on grids full of special cases, which they also turn and move.
 - A belt's length and wrap angles, against handbook formulas and by walking around it.
+- Measuring the distance from the hint, and telling whether two solutions are the same, which the proofs about order and duplicates take as given.
