@@ -28,6 +28,19 @@ fn arrange<Solution: Owned + Copy>(
     }
   }
 
+  // A candidate is only left out for a duplicate that ranks no worse.
+  claim if result is :found(list) {
+    every each in candidates {
+      any kept in list {
+        (identical(kept, each) or is_duplicate(kept, each)) and rank(kept) <= rank(each)
+      }
+    }
+  }
+
+  claim if result is :found(list) {
+    every each in candidates { rank(list[0]) <= rank(each) }
+  }
+
   var ranked = copy candidates, solutions = List<Solution>()
   ranked.sort_with((a, b) => rank(a) < rank(b))
   for at, candidate in ranked {

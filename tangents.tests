@@ -52,3 +52,8 @@ test "the check on a line refuses a wrong side, direction or contact" {
 
   expect not wrong.touches(a, b, 1e-6)
 }
+
+// Being a duplicate isn't transitive, so 3 has to stay although it's a duplicate of 2.
+test "arranging keeps what's only a duplicate of something that was left out" {
+  expect arrange([3, 2, 1], (a, b) => (a - b).abs() <= 1, n => u64(n)) == :found([1, 3])
+}
