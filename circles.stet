@@ -25,7 +25,8 @@ pub fn tangent_circles(
   claim if succeeds and result is :found(list) {
     every at, later in list {
       every earlier in list[..at] {
-        not earlier.is_same(later, tolerance) and earlier.rank(hint) <= later.rank(hint)
+        not earlier.coincides(later, tolerance)
+          and not (later.measure(hint) < earlier.measure(hint))
       }
     }
   }
@@ -129,11 +130,15 @@ fn TangentCircle.solves(self, targets: [Target; 3], tolerance: F64) -> Bool {
 }
 
 fn TangentCircle.is_same(self, other: TangentCircle, tolerance: F64) -> Bool {
+  claim result == @coincides(other, tolerance)
+
   distance(@circle.center, other.circle.center) <= tolerance
     and @circle.radius.is_near(other.circle.radius, tolerance)
 }
 
 fn TangentCircle.rank(self, hint: Point?) -> u64 {
+  claim result == @measure(hint).ordered_bits()
+
   length = if hint is some(near) { @distance_to(near) } else { @circle.radius }
   length.ordered_bits()
 }

@@ -35,7 +35,8 @@ pub fn tangent_lines(
   claim if succeeds and result is :found(list) {
     every at, later in list {
       every earlier in list[..at] {
-        not earlier.is_same(later, tolerance) and earlier.rank(hint) <= later.rank(hint)
+        not earlier.coincides(later, tolerance)
+          and not (later.measure(hint) < earlier.measure(hint))
       }
     }
   }
@@ -75,11 +76,15 @@ fn allows(first_side: Hand?, second_side: Hand?, sides: [Hand; 2]) -> Bool {
 }
 
 fn TangentLine.rank(self, hint: Point?) -> u64 {
+  claim result == @measure(hint).ordered_bits()
+
   length = if hint is some(near) { @distance_to(near) } else { @length() }
   length.ordered_bits()
 }
 
 fn TangentLine.is_same(self, other: TangentLine, tolerance: F64) -> Bool {
+  claim result == @coincides(other, tolerance)
+
   distance(@from, other.from) <= tolerance and distance(@to, other.to) <= tolerance
 }
 

@@ -5,7 +5,7 @@
 
 pub module
 
-part input, answer, targets, circles, lines, belts
+part input, answer, targets, circles, lines, belts, terms
 
 import math { tau }
 import ./solver/apollonius
