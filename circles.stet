@@ -32,7 +32,7 @@ pub fn tangent_circles(
   }
 
   check_tolerance(tolerance)
-  check_hint(hint)
+  check_hint(hint, tolerance)
   shapes = triples.map(targets, target => target.shape())
   for at, shape in shapes { check_shape(shape, at, tolerance) }
 

@@ -32,8 +32,12 @@ fn check_tolerance(tolerance: F64) fails InputError {
   if not (1e-100 <= tolerance <= 1e100) { fail :invalid_tolerance }
 }
 
-fn check_hint(hint: Point?) fails InputError {
-  if hint is some(near) and not near.is_finite() { fail :invalid_hint }
+fn check_hint(hint: Point?, tolerance: F64) fails InputError {
+  near = hint else return
+  if not near.is_finite() { fail :invalid_hint }
+
+  // From farther away, rounding would decide which solution is nearest.
+  if not can_place(:point(near), tolerance) { fail :tolerance_too_fine }
 }
 
 fn check_shape(shape: Shape, at: Size, tolerance: F64) fails InputError {

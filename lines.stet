@@ -42,7 +42,7 @@ pub fn tangent_lines(
   }
 
   check_tolerance(tolerance)
-  check_hint(hint)
+  check_hint(hint, tolerance)
   check_shape(:circle(first), 0, tolerance)
   check_shape(:circle(second), 1, tolerance)
 

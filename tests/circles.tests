@@ -123,3 +123,10 @@ test "a planted circle is found, with every label and at any scale" {
     }
   }
 }
+
+// From there, every distance rounds to the same float, so the order would be arbitrary.
+test "a hint that's too far away to measure from is refused" {
+  nearest = found(tangent_circles(separate, point(0, -1e7)))[0].circle
+  expect (nearest.center.y - nearest.radius).round_to(2) == -2.32
+  expect tangent_circles(separate, point(0, each(-1e20, -1e200))) fails :tolerance_too_fine
+}

@@ -73,6 +73,7 @@ test "bad input is refused" {
   expect tangent_lines(good, circle(5, 0, -1)) fails :negative_radius(1)
   expect tangent_lines(good, other, hint: point(0, not_finite)) fails :invalid_hint
   expect tangent_lines(good, other, tolerance: each(0.0, -1.0, not_finite)) fails :invalid_tolerance
+  expect tangent_lines(good, other, hint: point(0, 1e20)) fails :tolerance_too_fine
   expect tangent_lines(good, other, tolerance: 1e-15) fails :tolerance_too_fine
   expect tangent_lines(good, circle(1e300, 0, 1)) fails :tolerance_too_fine
 }
