@@ -39,6 +39,10 @@ pub BeltError is Shown {
 // pulleys, so the belt may cross them.
 pub fn thread_belt(pulleys: [Pulley], tolerance: F64 = default_tolerance) -> Belt
     fails InputError | BeltError {
+  spec is_valid = is_valid_tolerance(tolerance)
+    and every pulley in pulleys { is_valid_circle(pulley.circle, tolerance) }
+
+  claim (fails InputError) == not is_valid
   claim if succeeds {
     result.runs.size == pulleys.size and result.wraps.size == pulleys.size
   }
@@ -57,7 +61,7 @@ pub fn thread_belt(pulleys: [Pulley], tolerance: F64 = default_tolerance) -> Bel
     }
   }
 
-  claim if fails :no_pulleys { pulleys.is_empty() }
+  claim (fails :no_pulleys) == (is_valid and pulleys.is_empty())
   claim if fails :cannot_join(from, to) {
     from < pulleys.size
       and to == (from + 1) % pulleys.size

@@ -18,6 +18,11 @@ pub fn tangent_circles(
   hint: Point? = none,
   tolerance: F64 = default_tolerance,
 ) -> Answer<TangentCircle> fails InputError {
+  spec is_valid = is_valid_tolerance(tolerance)
+    and is_valid_hint(hint, tolerance)
+    and every target in targets { is_valid_shape(target.shape(), tolerance) }
+
+  claim if is_valid { succeeds or fails :tolerance_too_fine } else { fails }
   claim if succeeds and result is :found(list) {
     not list.is_empty() and every solution in list { solution.solves(targets, tolerance) }
   }

@@ -28,11 +28,15 @@ pub InputError is Shown {
 }
 
 fn check_tolerance(tolerance: F64) fails InputError {
+  claim succeeds == is_valid_tolerance(tolerance)
+
   // Beyond this range, the squares of a drawing's lengths could overflow or vanish.
   if not (1e-100 <= tolerance <= 1e100) { fail :invalid_tolerance }
 }
 
 fn check_hint(hint: Point?, tolerance: F64) fails InputError {
+  claim if is_valid_tolerance(tolerance) { succeeds == is_valid_hint(hint, tolerance) }
+
   near = hint else return
   if not near.is_finite() { fail :invalid_hint }
 
@@ -41,6 +45,8 @@ fn check_hint(hint: Point?, tolerance: F64) fails InputError {
 }
 
 fn check_shape(shape: Shape, at: Size, tolerance: F64) fails InputError {
+  claim if is_valid_tolerance(tolerance) { succeeds == is_valid_shape(shape, tolerance) }
+
   if not shape.is_finite() { fail :not_finite(at) }
   if shape is :circle(given) and given.radius < 0.0 { fail :negative_radius(at) }
   if shape is :line(given) and distance(given.from, given.to) <= tolerance {

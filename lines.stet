@@ -26,6 +26,12 @@ pub fn tangent_lines(
   hint: Point? = none,
   tolerance: F64 = default_tolerance,
 ) -> Answer<TangentLine> fails InputError {
+  claim succeeds
+    == (is_valid_tolerance(tolerance)
+      and is_valid_hint(hint, tolerance)
+      and is_valid_circle(first, tolerance)
+      and is_valid_circle(second, tolerance))
+
   claim if succeeds and result is :found(list) {
     not list.is_empty() and every tangent in list {
       tangent.touches(first, second, tolerance) and allows(first_side, second_side, tangent.sides)

@@ -27,3 +27,34 @@ spec fn TangentCircle.coincides(self, other: TangentCircle, tolerance: F64) -> B
 spec fn TangentLine.coincides(self, other: TangentLine, tolerance: F64) -> Bool {
   how_far(@from, other.from) <= tolerance and how_far(@to, other.to) <= tolerance
 }
+
+spec fn is_valid_tolerance(tolerance: F64) -> Bool { 1e-100 <= tolerance <= 1e100 }
+
+spec fn is_in_range(number: F64, tolerance: F64) -> Bool {
+  number.is_finite() and number.abs() <= tolerance * 1e14
+}
+
+spec fn is_valid_point(given: Point, tolerance: F64) -> Bool {
+  is_in_range(given.x, tolerance) and is_in_range(given.y, tolerance)
+}
+
+spec fn is_valid_circle(given: Circle, tolerance: F64) -> Bool {
+  is_valid_point(given.center, tolerance)
+    and given.radius >= 0.0
+    and is_in_range(given.radius, tolerance)
+}
+
+spec fn is_valid_shape(shape: Shape, tolerance: F64) -> Bool {
+  match shape {
+    :point(given) => is_valid_point(given, tolerance)
+    :circle(given) => is_valid_circle(given, tolerance)
+    :line(given) => is_valid_point(given.from, tolerance)
+      and is_valid_point(given.to, tolerance)
+      and not (how_far(given.from, given.to) <= tolerance)
+  }
+}
+
+spec fn is_valid_hint(hint: Point?, tolerance: F64) -> Bool {
+  near = hint else return true
+  is_valid_point(near, tolerance)
+}
