@@ -62,10 +62,18 @@ pub fn thread_belt(pulleys: [Pulley], tolerance: F64 = default_tolerance) -> Bel
   }
 
   claim (fails :no_pulleys) == (is_valid and pulleys.is_empty())
+
+  // Every belt that can be threaded is, and otherwise the first pair that can't be joined is named.
+  claim succeeds
+    == (is_valid
+      and not pulleys.is_empty()
+      and every at in 0..pulleys.size { can_join_next(pulleys, at, tolerance) })
+
   claim if fails :cannot_join(from, to) {
     from < pulleys.size
       and to == (from + 1) % pulleys.size
-      and run_between(pulleys[from], pulleys[to], tolerance) is none
+      and not can_join_next(pulleys, from, tolerance)
+      and every at in 0..from { can_join_next(pulleys, at, tolerance) }
   }
 
   check_tolerance(tolerance)
@@ -74,6 +82,7 @@ pub fn thread_belt(pulleys: [Pulley], tolerance: F64 = default_tolerance) -> Bel
 
   var runs = List<TangentLine>()
   for at in 0..pulleys.size {
+    invariant every i in 0..at { can_join_next(pulleys, i, tolerance) }
     invariant every i, run in runs {
       run.joins(pulleys[i], pulleys[following(i, pulleys.size)], tolerance)
     }

@@ -102,6 +102,10 @@ fn passed_on(side: Hand, given: Circle) -> SignedCircle {
 
 // Returns the line that passes two circles on the given sides, if there's exactly one.
 fn join(first: Circle, second: Circle, sides: [Hand; 2], tolerance: F64) -> TangentLine? {
+  claim if is_valid_tolerance(tolerance) {
+    (result is not none) == has_one_line(first, second, sides, tolerance)
+  }
+
   claim if result is some(found) {
     found.sides == sides and found.touches(first, second, tolerance)
   }

@@ -58,3 +58,34 @@ spec fn is_valid_hint(hint: Point?, tolerance: F64) -> Bool {
   near = hint else return true
   is_valid_point(near, tolerance)
 }
+
+// How far apart two circles' centers have to be, for a line to pass them on the given sides.
+// Each center lies one radius from the line, and this is the distance between them across it.
+spec fn room_needed(first: Circle, second: Circle, sides: [Hand; 2]) -> F64 {
+  first_offset = if sides[0] == :left { first.radius } else { -first.radius }
+  second_offset = if sides[1] == :left { second.radius } else { -second.radius }
+  (first_offset - second_offset).abs()
+}
+
+// Whether every line that passes the first circle on its side also passes the second on its own.
+// That's so if they're the same circle and side, or the same point.
+spec fn has_every_line(first: Circle, second: Circle, sides: [Hand; 2], tolerance: F64) -> Bool {
+  how_far(first.center, second.center) + room_needed(first, second, sides) <= tolerance
+}
+
+spec fn has_no_line(first: Circle, second: Circle, sides: [Hand; 2], tolerance: F64) -> Bool {
+  how_far(first.center, second.center) - room_needed(first, second, sides) < -tolerance
+}
+
+spec fn has_one_line(first: Circle, second: Circle, sides: [Hand; 2], tolerance: F64) -> Bool {
+  not has_every_line(first, second, sides, tolerance)
+    and not has_no_line(first, second, sides, tolerance)
+}
+
+// Whether exactly one straight run leads from the pulley at a position to the next.
+spec fn can_join_next(pulleys: [Pulley], at: Int, tolerance: F64) -> Bool {
+  require 0 <= at < pulleys.size
+
+  (first, second) = (pulleys[at], pulleys[(at + 1) % pulleys.size])
+  has_one_line(first.circle, second.circle, [first.turn.side, second.turn.side], tolerance)
+}
