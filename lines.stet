@@ -34,7 +34,34 @@ pub fn tangent_lines(
 
   claim if succeeds and result is :found(list) {
     not list.is_empty() and every tangent in list {
-      tangent.touches(first, second, tolerance) and allows(first_side, second_side, tangent.sides)
+      tangent.touches(first, second, tolerance)
+        and is_asked_for(tangent.sides, first_side, second_side)
+    }
+  }
+
+  claim if succeeds {
+    (result is :infinitely_many) == any sides in side_pairs {
+      is_asked_for(sides, first_side, second_side)
+        and has_every_line(first, second, sides, tolerance)
+    }
+  }
+
+  claim if succeeds {
+    (result is :no_solution) == every sides in side_pairs {
+      not is_asked_for(sides, first_side, second_side)
+        or has_no_line(first, second, sides, tolerance)
+    }
+  }
+
+  // No line is missing. `join` claims to find each one that there is.
+  claim if succeeds and result is :found(list) {
+    every sides in side_pairs {
+      if is_asked_for(sides, first_side, second_side)
+          and join(first, second, sides, tolerance) is some(tangent) {
+        any kept in list {
+          identical(kept, tangent) or kept.coincides(tangent, tolerance)
+        }
+      }
     }
   }
 
@@ -53,7 +80,24 @@ pub fn tangent_lines(
   check_shape(:circle(second), 1, tolerance)
 
   var candidates = List<TangentLine>()
-  for sides in side_pairs {
+  for at, sides in side_pairs {
+    invariant every done in side_pairs[..at] {
+      if is_asked_for(done, first_side, second_side) {
+        not has_every_line(first, second, done, tolerance)
+      }
+    }
+
+    invariant every done in side_pairs[..at] {
+      if is_asked_for(done, first_side, second_side)
+          and join(first, second, done, tolerance) is some(tangent) {
+        any each in candidates { identical(each, tangent) }
+      }
+    }
+
+    invariant candidates.is_empty() == every done in side_pairs[..at] {
+      not is_asked_for(done, first_side, second_side) or has_no_line(first, second, done, tolerance)
+    }
+
     invariant every tangent in candidates {
       tangent.touches(first, second, tolerance) and allows(first_side, second_side, tangent.sides)
     }
@@ -76,7 +120,11 @@ const side_pairs: [[Hand; 2]; 4] = [
   [:right, :left],
 ]
 
+claim every sides: [Hand; 2] { side_pairs.has(sides) }
+
 fn allows(first_side: Hand?, second_side: Hand?, sides: [Hand; 2]) -> Bool {
+  claim result == is_asked_for(sides, first_side, second_side)
+
   (first_side is none or first_side == sides[0])
     and (second_side is none or second_side == sides[1])
 }

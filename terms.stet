@@ -59,6 +59,10 @@ spec fn is_valid_hint(hint: Point?, tolerance: F64) -> Bool {
   is_valid_point(near, tolerance)
 }
 
+spec fn is_asked_for(sides: [Hand; 2], first_side: Hand?, second_side: Hand?) -> Bool {
+  (first_side else sides[0]) == sides[0] and (second_side else sides[1]) == sides[1]
+}
+
 // How far apart two circles' centers have to be, for a line to pass them on the given sides.
 // Each center lies one radius from the line, and this is the distance between them across it.
 spec fn room_needed(first: Circle, second: Circle, sides: [Hand; 2]) -> F64 {
