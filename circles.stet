@@ -36,17 +36,50 @@ pub fn tangent_circles(
     }
   }
 
+  // Whatever the solver finds reaches the caller, unless floats can't place it.
+  claim if succeeds {
+    match (find_candidates(targets, tolerance), result) {
+      (none, :infinitely_many) => true
+      (some(candidates), :no_solution) => candidates.is_empty()
+      (some(candidates), :found(list)) => every each in candidates {
+        if is_placeable(each.circle, tolerance) {
+          any kept in list { identical(kept, each) or kept.coincides(each, tolerance) }
+            and not (each.measure(hint) < list[0].measure(hint))
+        }
+      }
+      else => false
+    }
+  }
+
+  // Good input is only refused for a solution that floats can't place.
+  claim if is_valid and fails {
+    find_candidates(targets, tolerance) is some(candidates)
+      and any each in candidates { not is_placeable(each.circle, tolerance) }
+  }
+
   check_tolerance(tolerance)
   check_hint(hint, tolerance)
   shapes = triples.map(targets, target => target.shape())
   for at, shape in shapes { check_shape(shape, at, tolerance) }
 
+  candidates = find_candidates(targets, tolerance) else return :infinitely_many
+  solutions = placeable(candidates, shapes, tolerance)
+  if not solutions.all(solution => solution.solves(targets, tolerance)) {
+    panic("a tangent circle misses its targets")
+  }
+
+  arrange(solutions, (a, b) => a.is_same(b, tolerance), solution => solution.rank(hint))
+}
+
+// Returns the solver's circles for every allowed combination of sides, or none if there are
+// infinitely many.
+fn find_candidates(targets: [Target; 3], tolerance: F64) -> List<TangentCircle>? {
   radii = allowed_radii(targets, tolerance)
-  width = width_of(shapes)
+  width = width_of(triples.map(targets, target => target.shape()))
   var candidates = List<TangentCircle>()
   for orientations in every_orientation(targets) {
     match apollonius.solve(orientations, width, tolerance) {
-      :family(ranges) => if ranges.any(range => range.overlaps(radii)) { return :infinitely_many }
+      :family(ranges) => if ranges.any(range => range.overlaps(radii)) { return none }
       :isolated(roots) => for root in roots {
         if not radii.has(root.radius) { continue }
         candidate = labeled(root, targets, orientations)
@@ -55,12 +88,7 @@ pub fn tangent_circles(
     }
   }
 
-  solutions = placeable(candidates, shapes, tolerance)
-  if not solutions.all(solution => solution.solves(targets, tolerance)) {
-    panic("a tangent circle misses its targets")
-  }
-
-  arrange(solutions, (a, b) => a.is_same(b, tolerance), solution => solution.rank(hint))
+  candidates
 }
 
 fn every_orientation(targets: [Target; 3]) -> List<[Oriented; 3]> {
@@ -109,8 +137,28 @@ const remote_widths = 1000.0
 // other loss is a failure, as is one that would look like "no solution".
 fn placeable(candidates: [TangentCircle], shapes: [Shape; 3], tolerance: F64) -> List<TangentCircle>
     fails InputError {
+  claim if succeeds {
+    result.is_empty() == candidates.is_empty() and every each in candidates {
+      if is_placeable(each.circle, tolerance) {
+        any kept in result { identical(kept, each) }
+      }
+    }
+  }
+
+  claim if fails {
+    fails :tolerance_too_fine
+      and any each in candidates { not is_placeable(each.circle, tolerance) }
+  }
+
   var solutions = List<TangentCircle>()
-  for candidate in candidates {
+  for at, candidate in candidates {
+    invariant solutions.size <= at
+    invariant every each in candidates[..at] {
+      if is_placeable(each.circle, tolerance) {
+        any kept in solutions { identical(kept, each) }
+      }
+    }
+
     if can_place(:circle(candidate.circle), tolerance) {
       solutions.push(candidate)
     } else if not is_remote(candidate.circle.center, shapes) {

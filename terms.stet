@@ -44,6 +44,12 @@ spec fn is_valid_circle(given: Circle, tolerance: F64) -> Bool {
     and is_in_range(given.radius, tolerance)
 }
 
+spec fn is_placeable(solution: Circle, tolerance: F64) -> Bool {
+  solution.center.x.abs() <= tolerance * 1e14
+    and solution.center.y.abs() <= tolerance * 1e14
+    and solution.radius <= tolerance * 1e14
+}
+
 spec fn is_valid_shape(shape: Shape, tolerance: F64) -> Bool {
   match shape {
     :point(given) => is_valid_point(given, tolerance)
