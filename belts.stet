@@ -127,7 +127,8 @@ fn wrap_around(at: Size, pulleys: [Pulley], runs: [TangentLine], tolerance: F64)
   is_in_line = bend.abs() * max(pulley.circle.radius, longer_run) <= tolerance
   is_enclosed = pulleys[previous].could_enclose(pulley) or pulleys[next].could_enclose(pulley)
   angle = if not is_in_line {
-    bend.floor_mod(tau)
+    is_grazed = bend < 0.0 and pulley.is_grazed(pulleys[previous], pulleys[next], bend, tolerance)
+    if is_grazed { 0.0 } else { bend.floor_mod(tau) }
   } else if longer_run == 0.0 and not is_enclosed {
     tau + min(bend, 0.0)
   } else {
@@ -141,6 +142,18 @@ fn wrap_around(at: Size, pulleys: [Pulley], runs: [TangentLine], tolerance: F64)
 fn bend_between(arriving: Direction, leaving: Direction, turn: Turn) -> F64 {
   leftward = arriving.cross(leaving).atan2(arriving.dot(leaving))
   if turn == :counterclockwise { leftward } else { -leftward }
+}
+
+// Whether a belt that went straight between the pulley's neighbors would touch it. The bend alone
+// can't say, since the same miss bends a short run more than a long one.
+fn Pulley.is_grazed(self, previous: Pulley, next: Pulley, bend: F64, tolerance: F64) -> Bool {
+  // With no wrap between them, the two runs overlap a little. They mustn't part as they do.
+  if @circle.radius * bend * bend / 2.0 > tolerance { return false }
+
+  straight = run_between(previous, next, tolerance) else return false
+  contact = @circle.center + straight.toward(@turn.side) * @circle.radius
+  along = straight.direction.dot(contact - straight.from).clamp(0.0, straight.length())
+  distance(straight.from + straight.direction * along, contact) <= tolerance
 }
 
 fn Pulley.could_enclose(self, other: Pulley) -> Bool {

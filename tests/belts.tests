@@ -43,6 +43,26 @@ test "a pulley that the belt only grazes adds nothing" (motion: Motion, is_insid
   expect belt.length().is_near(200.0 + 10.0 * tau, 1e-9)
 }
 
+test "an idler gets a loop only if the belt misses it by more than the tolerance" (motion: Motion) {
+  for x in [0.1, 1.0, 10.0, 500.0, 999.0] {
+    for radius in [0.0, 0.5, 5.0] {
+      for miss in [-2e-6, -0.9e-6, 1e-9, 0.1e-6, 0.9e-6, 1.1e-6, 1e-3] {
+        inside = clockwise(x, 10.0 - radius - miss, radius)
+        outside = counterclockwise(x, 10.0 + radius + miss, radius)
+        for idler in [inside, outside] {
+          // This one would lie within a large pulley.
+          if idler == inside and x == 0.1 and miss == 1e-3 { continue }
+
+          belt = thread_belt(moved([clockwise(0, 0, 10), idler, clockwise(1000, 0, 10)], motion))
+          expected = if miss < 1e-6 { 0.0 } else { tau }
+          expect belt.wraps[1].angle.is_near(expected, 0.02)
+          expect belt.length().is_near(2000.0 + 10.0 * tau + expected * radius, 1e-4)
+        }
+      }
+    }
+  }
+}
+
 test "a crossed belt goes all the way around two pulleys that touch" (motion: Motion) {
   belt = thread_belt(moved([clockwise(0, 0, 1), counterclockwise(3, 0, 2)], motion))
   expect belt.length().is_near(3.0 * tau, 1e-9)
