@@ -116,26 +116,37 @@ fn run_between(first: Pulley, second: Pulley, tolerance: F64) -> TangentLine? {
 fn wrap_around(at: Size, pulleys: [Pulley], runs: [TangentLine], tolerance: F64) -> Wrap {
   require at < pulleys.size, runs.size == pulleys.size
 
-  (previous, next) = (preceding(at, pulleys.size), following(at, pulleys.size))
-  (pulley, arriving, leaving) = (pulleys[at], runs[previous], runs[at])
+  (before, after) = (preceding(at, pulleys.size), following(at, pulleys.size))
+  (pulley, arriving, leaving) = (pulleys[at], runs[before], runs[at])
   bend = bend_between(arriving.direction, leaving.direction, pulley.turn)
   longer_run = max(arriving.length(), leaving.length())
+  angle = pulley.wrap_angle(pulleys[before], pulleys[after], bend, longer_run, tolerance)
+  Wrap { from: arriving.to, to: leaving.from, angle, length: angle * pulley.circle.radius }
+}
+
+fn Pulley.wrap_angle(
+  self,
+  previous: Pulley,
+  next: Pulley,
+  bend: F64,
+  longer_run: F64,
+  tolerance: F64,
+) -> F64 {
+  // This is the length over which the bend shows. A pin with no runs has only its neighbors to go
+  // by.
+  var reach = max(@circle.radius, longer_run)
+  if reach <= tolerance { reach = min(previous.circle.radius, next.circle.radius) }
 
   // A belt that leaves in line with how it came either grazes the pulley or goes all the way
   // around. The bend's sign can't say which, since rounding decides that. It goes around only if
   // there's no run on either side, as in a crossed belt on two pulleys that touch.
-  is_in_line = bend.abs() * max(pulley.circle.radius, longer_run) <= tolerance
-  is_enclosed = pulleys[previous].could_enclose(pulley) or pulleys[next].could_enclose(pulley)
-  angle = if not is_in_line {
-    is_grazed = bend < 0.0 and pulley.is_grazed(pulleys[previous], pulleys[next], bend, tolerance)
-    if is_grazed { 0.0 } else { bend.floor_mod(tau) }
-  } else if longer_run == 0.0 and not is_enclosed {
-    tau + min(bend, 0.0)
-  } else {
-    max(bend, 0.0)
+  if bend.abs() * reach <= tolerance {
+    is_enclosed = previous.could_enclose(self) or next.could_enclose(self)
+    return if longer_run == 0.0 and not is_enclosed { tau + min(bend, 0.0) } else { max(bend, 0.0) }
   }
 
-  Wrap { from: arriving.to, to: leaving.from, angle, length: angle * pulley.circle.radius }
+  if bend < 0.0 and @is_grazed(previous, next, bend, tolerance) { return 0.0 }
+  bend.floor_mod(tau)
 }
 
 // Returns the angle between two directions, from -pi to pi. It's positive if it follows the turn.

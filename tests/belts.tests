@@ -73,6 +73,14 @@ test "a belt goes all the way around a pulley that another touches from inside" 
   expect belt.length().is_near(3.0 * tau, 1e-9)
 }
 
+test "a pin where two pulleys cross turns the belt by the angle between them" (motion: Motion) {
+  corner = 2.0 * F64.asin(3.0 / 5.0)
+  for (pin, expected) in [(counterclockwise(0, 4, 0), corner), (clockwise(0, 4, 0), tau - corner)] {
+    belt = thread_belt(moved([clockwise(-3, 0, 5), pin, clockwise(3, 0, 5)], motion))
+    expect belt.wraps[1].angle.is_near(expected, 1e-9)
+  }
+}
+
 test "the first pair that can't be joined is named" {
   (big, within, far) = (clockwise(0, 0, 10), clockwise(1, 0, 2), clockwise(50, 0, 5))
   expect thread_belt([far, big, within, big]) fails :cannot_join(1, 2)
