@@ -118,24 +118,27 @@ fn wrap_around(at: Size, pulleys: [Pulley], runs: [TangentLine], tolerance: F64)
 
   (before, after) = (preceding(at, pulleys.size), following(at, pulleys.size))
   (pulley, arriving, leaving) = (pulleys[at], runs[before], runs[at])
-  bend = bend_between(arriving.direction, leaving.direction, pulley.turn)
-  longer_run = max(arriving.length(), leaving.length())
-  angle = pulley.wrap_angle(pulleys[before], pulleys[after], bend, longer_run, tolerance)
+  angle = pulley.wrap_angle(pulleys[before], arriving, leaving, pulleys[after], tolerance)
   Wrap { from: arriving.to, to: leaving.from, angle, length: angle * pulley.circle.radius }
 }
 
 fn Pulley.wrap_angle(
   self,
   previous: Pulley,
+  arriving: TangentLine,
+  leaving: TangentLine,
   next: Pulley,
-  bend: F64,
-  longer_run: F64,
   tolerance: F64,
 ) -> F64 {
+  bend = bend_between(arriving.direction, leaving.direction, @turn)
+  longer_run = max(arriving.length(), leaving.length())
+
   // This is the length over which the bend shows. A pin with no runs has only its neighbors to go
   // by.
   var reach = max(@circle.radius, longer_run)
-  if reach <= tolerance { reach = min(previous.circle.radius, next.circle.radius) }
+  if reach <= tolerance {
+    reach = max(reach, min(previous.circle.radius, next.circle.radius))
+  }
 
   // A belt that leaves in line with how it came either grazes the pulley or goes all the way
   // around. The bend's sign can't say which, since rounding decides that. It goes around only if
@@ -145,8 +148,11 @@ fn Pulley.wrap_angle(
     return if longer_run == 0.0 and not is_enclosed { tau + min(bend, 0.0) } else { max(bend, 0.0) }
   }
 
-  if bend < 0.0 and @is_grazed(previous, next, bend, tolerance) { return 0.0 }
-  bend.floor_mod(tau)
+  // If the belt bends away from a pulley and gets no wrap there, its two runs overlap. That can't
+  // take up more than either has, or a belt that doubles back could be left with no turn at all.
+  overlap = -bend * @circle.radius
+  can_overlap = bend < 0.0 and overlap <= max(min(arriving.length(), leaving.length()), tolerance)
+  if can_overlap and @is_grazed(previous, next, tolerance) { 0.0 } else { bend.floor_mod(tau) }
 }
 
 // Returns the angle between two directions, from -pi to pi. It's positive if it follows the turn.
@@ -157,10 +163,7 @@ fn bend_between(arriving: Direction, leaving: Direction, turn: Turn) -> F64 {
 
 // Whether a belt that went straight between the pulley's neighbors would touch it. The bend alone
 // can't say, since the same miss bends a short run more than a long one.
-fn Pulley.is_grazed(self, previous: Pulley, next: Pulley, bend: F64, tolerance: F64) -> Bool {
-  // With no wrap between them, the two runs overlap a little. They mustn't part as they do.
-  if @circle.radius * bend * bend / 2.0 > tolerance { return false }
-
+fn Pulley.is_grazed(self, previous: Pulley, next: Pulley, tolerance: F64) -> Bool {
   straight = run_between(previous, next, tolerance) else return false
   contact = @circle.center + straight.toward(@turn.side) * @circle.radius
   along = straight.direction.dot(contact - straight.from).clamp(0.0, straight.length())

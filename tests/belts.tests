@@ -73,6 +73,17 @@ test "a belt goes all the way around a pulley that another touches from inside" 
   expect belt.length().is_near(3.0 * tau, 1e-9)
 }
 
+// The third pulley lies just inside the second, so a run between it and the first is very short.
+test "a crossed belt on pulleys that barely miss each other still goes around them" {
+  gap = each(1.01e-6, 1.2e-6, 1.5e-6, 2e-6, 4e-6)
+  pulleys = [
+    clockwise(-1.5 - gap, 0, 1.5),
+    counterclockwise(1.5, 0, 1.5),
+    counterclockwise(0.5 - gap / 2.0, 0, 0.5),
+  ]
+  expect thread_belt(pulleys).length() > 1.99 * tau
+}
+
 test "a pin where two pulleys cross turns the belt by the angle between them" (motion: Motion) {
   corner = 2.0 * F64.asin(3.0 / 5.0)
   for (pin, expected) in [(counterclockwise(0, 4, 0), corner), (clockwise(0, 4, 0), tau - corner)] {
