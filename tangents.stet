@@ -5,7 +5,7 @@
 
 pub module
 
-part input, answer, targets, circles, lines, belts, terms
+part input, answer, targets, circles, lines, belts, wraps, terms
 
 import math { tau }
 import ./solver/apollonius

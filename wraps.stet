@@ -1,0 +1,88 @@
+// How far a belt goes around each of its pulleys.
+
+part of tangents
+
+// The arc where a belt lies on a pulley. The angle is in radians, from 0 to a full turn, and is
+// measured in the direction of the pulley's own turn.
+pub data Wrap { from: Point, to: Point, angle: F64, length: F64 }
+
+// A pulley, with its neighbors and the runs that join it to them.
+type Corner {
+  previous: Pulley,
+  arriving: TangentLine,
+  pulley: Pulley,
+  leaving: TangentLine,
+  next: Pulley,
+}
+
+fn corner_at(at: Size, pulleys: [Pulley], runs: [TangentLine]) -> Corner {
+  require at < pulleys.size, runs.size == pulleys.size
+
+  before = preceding(at, pulleys.size)
+  Corner {
+    previous: pulleys[before],
+    arriving: runs[before],
+    pulley: pulleys[at],
+    leaving: runs[at],
+    next: pulleys[following(at, pulleys.size)],
+  }
+}
+
+fn wraps_between(pulleys: [Pulley], runs: [TangentLine], tolerance: F64) -> List<Wrap> {
+  require runs.size == pulleys.size
+
+  List.filled_by(pulleys.size, at => {
+    corner = corner_at(at, pulleys, runs)
+    corner.wrap(corner.angle(tolerance))
+  })
+}
+
+fn Corner.wrap(self, angle: F64) -> Wrap {
+  Wrap { from: @arriving.to, to: @leaving.from, angle, length: angle * @pulley.circle.radius }
+}
+
+fn Corner.angle(self, tolerance: F64) -> F64 {
+  bend = @bend()
+  longer_run = max(@arriving.length(), @leaving.length())
+
+  // A bend shows over this length. A pin with no runs has only its neighbors to go by.
+  var reach = max(@pulley.circle.radius, longer_run)
+  if reach <= tolerance {
+    reach = max(reach, min(@previous.circle.radius, @next.circle.radius))
+  }
+
+  // A belt that leaves in line with how it came either grazes the pulley or goes all the way
+  // around. The bend's sign can't say which, since rounding decides that. It goes around only if
+  // there's no run on either side, as in a crossed belt on two pulleys that touch.
+  if bend.abs() * reach <= tolerance {
+    is_enclosed = @previous.could_enclose(@pulley) or @next.could_enclose(@pulley)
+    return if longer_run == 0.0 and not is_enclosed { tau + min(bend, 0.0) } else { max(bend, 0.0) }
+  }
+
+  // If the belt bends away from a pulley and gets no wrap there, its two runs overlap. That can't
+  // take up more than either has, or a belt that doubles back could be left with no turn at all.
+  overlap = -bend * @pulley.circle.radius
+  can_overlap = bend < 0.0 and overlap <= max(min(@arriving.length(), @leaving.length()), tolerance)
+  if can_overlap and @is_grazed(tolerance) { 0.0 } else { bend.floor_mod(tau) }
+}
+
+// Returns the angle between the runs, from -pi to pi. It's positive if it follows the pulley's
+// turn.
+fn Corner.bend(self) -> F64 {
+  (before, after) = (@arriving.direction, @leaving.direction)
+  leftward = before.cross(after).atan2(before.dot(after))
+  if @pulley.turn == :counterclockwise { leftward } else { -leftward }
+}
+
+// Whether a belt that went straight between the pulley's neighbors would touch it. The bend alone
+// can't say, since the same miss bends a short run more than a long one.
+fn Corner.is_grazed(self, tolerance: F64) -> Bool {
+  straight = run_between(@previous, @next, tolerance) else return false
+  contact = @pulley.circle.center + straight.toward(@pulley.turn.side) * @pulley.circle.radius
+  along = straight.direction.dot(contact - straight.from).clamp(0.0, straight.length())
+  distance(straight.from + straight.direction * along, contact) <= tolerance
+}
+
+fn Pulley.could_enclose(self, other: Pulley) -> Bool {
+  @turn == other.turn and @circle.radius > other.circle.radius
+}
