@@ -7,7 +7,7 @@ pub module
 
 part input, answer, targets, circles, lines, belts, wraps, terms
 
-import math { tau }
+import math { pi, tau }
 import ./solver/apollonius
 import ./solver/geometry { Radii, Shape, direction, distance, width_of }
 import ./solver/oriented { Oriented, SignedCircle, spacing }

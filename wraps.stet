@@ -31,9 +31,18 @@ fn corner_at(at: Size, pulleys: [Pulley], runs: [TangentLine]) -> Corner {
 fn wraps_between(pulleys: [Pulley], runs: [TangentLine], tolerance: F64) -> List<Wrap> {
   require runs.size == pulleys.size
 
-  List.filled_by(pulleys.size, at => {
+  wraps = List.filled_by(pulleys.size, at => {
     corner = corner_at(at, pulleys, runs)
     corner.wrap(corner.angle(tolerance))
+  })
+
+  if wraps.sum(wrap => wrap.angle) >= pi { return wraps }
+
+  // A loop turns at least once, so these can't all be grazes. That happens where several pulleys
+  // touch at nearly one point, and then each bend is taken as it is.
+  List.filled_by(pulleys.size, at => {
+    corner = corner_at(at, pulleys, runs)
+    corner.wrap(corner.bend().floor_mod(tau))
   })
 }
 

@@ -84,6 +84,18 @@ test "a crossed belt on pulleys that barely miss each other still goes around th
   expect thread_belt(pulleys).length() > 1.99 * tau
 }
 
+// Fuzzing found this one, whose length was about 1e-6.
+test "a belt on nested pulleys that touch at nearly one point goes around something" {
+  belt = thread_belt([
+    counterclockwise(-8e-8, 2, 2),
+    counterclockwise(2.6e-7, 1.5, 1.5),
+    counterclockwise(3e-7, 0.5, 0.5),
+    counterclockwise(-1e-7, 1, 1),
+  ])
+
+  expect belt.wraps.sum(wrap => wrap.angle) >= tau - 1e-5
+}
+
 test "a pin where two pulleys cross turns the belt by the angle between them" (motion: Motion) {
   corner = 2.0 * F64.asin(3.0 / 5.0)
   for (pin, expected) in [(counterclockwise(0, 4, 0), corner), (clockwise(0, 4, 0), tau - corner)] {
