@@ -15,6 +15,11 @@ pub data Pulley { circle: Circle, turn: Turn }
 pub data Belt { runs: List<TangentLine>, wraps: List<Wrap> }
 
 pub fn Belt.length(self) -> F64 {
+  claim identical(
+    result,
+    math.exact_sum(@runs.map(run => how_far(run.from, run.to)) + @wraps.map(wrap => wrap.length)),
+  )
+
   math.exact_sum(@runs.map(run => run.length()) + @wraps.map(wrap => wrap.length))
 }
 
@@ -57,6 +62,15 @@ pub fn thread_belt(pulleys: [Pulley], tolerance: F64 = default_tolerance) -> Bel
     }
   }
 
+  // Each wrap turns the belt from one run onto the next, and is as long as its arc.
+  claim if succeeds {
+    every at, wrap in result.wraps {
+      corner_at(at, pulleys, result.runs).fits(wrap, tolerance)
+        and 0.0 <= wrap.angle <= tau
+        and identical(wrap.length, wrap.angle * pulleys[at].circle.radius)
+    }
+  }
+
   claim (fails :no_pulleys) == (is_valid and pulleys.is_empty())
 
   // Every belt that can be threaded is, and otherwise the first pair that can't be joined is named.
@@ -90,6 +104,12 @@ pub fn thread_belt(pulleys: [Pulley], tolerance: F64 = default_tolerance) -> Bel
   }
 
   wraps = wraps_between(pulleys, runs, tolerance)
+  for at, wrap in wraps {
+    invariant every i in 0..at { corner_at(i, pulleys, runs).fits(wraps[i], tolerance) }
+
+    if not corner_at(at, pulleys, runs).fits(wrap, tolerance) { panic("a wrap misses its runs") }
+  }
+
   Belt { runs, wraps }
 }
 

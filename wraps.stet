@@ -18,6 +18,14 @@ type Corner {
 fn corner_at(at: Size, pulleys: [Pulley], runs: [TangentLine]) -> Corner {
   require at < pulleys.size, runs.size == pulleys.size
 
+  claim identical(result.pulley, pulleys[at]) and identical(result.leaving, runs[at])
+  claim identical(result.next, pulleys[(at + 1) % pulleys.size])
+  claim every i in 0..pulleys.size {
+    if (i + 1) % pulleys.size == at {
+      identical(result.previous, pulleys[i]) and identical(result.arriving, runs[i])
+    }
+  }
+
   before = preceding(at, pulleys.size)
   Corner {
     previous: pulleys[before],
@@ -90,6 +98,16 @@ fn Corner.is_grazed(self, tolerance: F64) -> Bool {
   contact = @pulley.circle.center + straight.toward(@pulley.turn.side) * @pulley.circle.radius
   along = straight.direction.dot(contact - straight.from).clamp(0.0, straight.length())
   distance(straight.from + straight.direction * along, contact) <= tolerance
+}
+
+// Whether turning through the wrap's angle sends the belt along the leaving run. This is the check
+// on `angle`, which may itself use up one tolerance, so a second is left for rounding.
+fn Corner.fits(self, wrap: Wrap, tolerance: F64) -> Bool {
+  leftward = if @pulley.turn == :counterclockwise { wrap.angle } else { -wrap.angle }
+  heading = @arriving.direction.rotate(point(leftward.cos(), leftward.sin()))
+  miss = distance(heading, @leaving.direction) * max(@pulley.circle.radius, @leaving.length())
+  0.0 <= wrap.angle <= tau
+    and (miss <= 2.0 * tolerance or (wrap.angle == 0.0 and @is_grazed(tolerance)))
 }
 
 fn Pulley.could_enclose(self, other: Pulley) -> Bool {
