@@ -65,9 +65,7 @@ pub fn thread_belt(pulleys: [Pulley], tolerance: F64 = default_tolerance) -> Bel
   // Each wrap turns the belt from one run onto the next, and is as long as its arc.
   claim if succeeds {
     every at, wrap in result.wraps {
-      corner_at(at, pulleys, result.runs).fits(wrap, tolerance)
-        and 0.0 <= wrap.angle <= tau
-        and identical(wrap.length, wrap.angle * pulleys[at].circle.radius)
+      corner_at(at, pulleys, result.runs).has_wrap(wrap, tolerance) and 0.0 <= wrap.angle <= tau
     }
   }
 
@@ -104,12 +102,7 @@ pub fn thread_belt(pulleys: [Pulley], tolerance: F64 = default_tolerance) -> Bel
   }
 
   wraps = wraps_between(pulleys, runs, tolerance)
-  for at, wrap in wraps {
-    invariant every i in 0..at { corner_at(i, pulleys, runs).fits(wraps[i], tolerance) }
-
-    if not corner_at(at, pulleys, runs).fits(wrap, tolerance) { panic("a wrap misses its runs") }
-  }
-
+  if not wraps.all(wrap => 0.0 <= wrap.angle <= tau) { panic("a wrap's angle is out of range") }
   Belt { runs, wraps }
 }
 
@@ -125,6 +118,7 @@ fn preceding(at: Size, count: Size) -> Int {
   if at == 0 { count - 1 } else { at - 1 }
 }
 
-fn run_between(first: Pulley, second: Pulley, tolerance: F64) -> TangentLine? {
+// This has to be inline for the same reason as `join`.
+inline fn run_between(first: Pulley, second: Pulley, tolerance: F64) -> TangentLine? {
   join(first.circle, second.circle, [first.turn.side, second.turn.side], tolerance)
 }

@@ -148,8 +148,9 @@ fn passed_on(side: Hand, given: Circle) -> SignedCircle {
   SignedCircle { center: given.center, radius }
 }
 
-// Returns the line that passes two circles on the given sides, if there's exactly one.
-fn join(first: Circle, second: Circle, sides: [Hand; 2], tolerance: F64) -> TangentLine? {
+// Returns the line that passes two circles on the given sides, if there's exactly one. It's inline
+// so that a belt's runs are worked out in a vectorized loop.
+inline fn join(first: Circle, second: Circle, sides: [Hand; 2], tolerance: F64) -> TangentLine? {
   claim if is_valid_tolerance(tolerance) {
     (result is not none) == has_one_line(first, second, sides, tolerance)
   }

@@ -57,17 +57,3 @@ test "the check on a line refuses a wrong side, direction or contact" {
 test "arranging keeps what's only a duplicate of something that was left out" {
   expect arrange([3, 2, 1], (a, b) => (a - b).abs() <= 1, n => u64(n)) == :found([1, 3])
 }
-
-test "the check on a wrap refuses a wrong angle" {
-  turn = each(Turn.all)
-  pulleys =
-    [(0.0, 0.0), (0.0, 9.0), (9.0, 0.0)].map(((x, y)) => Pulley { circle: circle(x, y, 1), turn })
-  belt = thread_belt(pulleys)
-  (corner, wrap) = (corner_at(0, pulleys, belt.runs), belt.wraps[0])
-  expect corner.fits(wrap, 1e-6)
-
-  right = wrap.angle
-  for angle in [0.0, tau, tau - right, right + tau, right - tau, right + 1e-6, F64.nan()] {
-    expect not corner.fits(Wrap { ..wrap, angle }, 1e-6)
-  }
-}

@@ -99,3 +99,28 @@ spec fn can_join_next(pulleys: [Pulley], at: Int, tolerance: F64) -> Bool {
   (first, second) = (pulleys[at], pulleys[(at + 1) % pulleys.size])
   has_one_line(first.circle, second.circle, [first.turn.side, second.turn.side], tolerance)
 }
+
+// The angle from the arriving run to the leaving one, in the direction of the pulley's turn.
+spec fn Corner.change_of_heading(self) -> F64 {
+  (a, b) = (@arriving.direction, @leaving.direction)
+  leftward = (a.x * b.y - a.y * b.x).atan2(a.x * b.x + a.y * b.y)
+  if @pulley.turn == :clockwise { -leftward } else { leftward }
+}
+
+// Whether an angle turns the belt from one run onto the other. Only where those are in line within
+// the tolerance may it be rounded to no turn, or to a full turn if neither has any length.
+spec fn Corner.turns_by(self, angle: F64, tolerance: F64) -> Bool {
+  change = @change_of_heading()
+  longer_run = max(how_far(@arriving.from, @arriving.to), how_far(@leaving.from, @leaving.to))
+  is_in_line = change.abs() * max(@pulley.circle.radius, longer_run) <= tolerance
+  identical(angle, change.floor_mod(tau))
+    or (is_in_line and identical(angle, max(change, 0.0)))
+    or (is_in_line and longer_run == 0.0 and identical(angle, tau + min(change, 0.0)))
+}
+
+spec fn Corner.has_wrap(self, wrap: Wrap, tolerance: F64) -> Bool {
+  identical(wrap.from, @arriving.to)
+    and identical(wrap.to, @leaving.from)
+    and identical(wrap.length, wrap.angle * @pulley.circle.radius)
+    and (@turns_by(wrap.angle, tolerance) or (wrap.angle == 0.0 and @is_grazed(tolerance)))
+}

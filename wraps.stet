@@ -39,10 +39,24 @@ fn corner_at(at: Size, pulleys: [Pulley], runs: [TangentLine]) -> Corner {
 fn wraps_between(pulleys: [Pulley], runs: [TangentLine], tolerance: F64) -> List<Wrap> {
   require runs.size == pulleys.size
 
-  wraps = List.filled_by(pulleys.size, at => {
+  claim result.size == pulleys.size
+  claim every at, wrap in result { corner_at(at, pulleys, runs).has_wrap(wrap, tolerance) }
+
+  var wraps = List.filled_by(pulleys.size, at => {
     corner = corner_at(at, pulleys, runs)
     corner.wrap(corner.angle(tolerance))
   })
+
+  // This is a separate pass since it's seldom needed, and would slow the vectorized one above.
+  for at in 0..pulleys.size {
+    invariant wraps.size == pulleys.size
+    invariant every i, wrap in wraps { corner_at(i, pulleys, runs).has_wrap(wrap, tolerance) }
+
+    if wraps[at].angle > pi {
+      corner = corner_at(at, pulleys, runs)
+      if corner.is_grazed(tolerance) { wraps[at] = corner.wrap(0.0) }
+    }
+  }
 
   if wraps.sum(wrap => wrap.angle) >= pi { return wraps }
 
@@ -59,33 +73,33 @@ fn Corner.wrap(self, angle: F64) -> Wrap {
 }
 
 fn Corner.angle(self, tolerance: F64) -> F64 {
+  claim @turns_by(result, tolerance)
+
   bend = @bend()
   longer_run = max(@arriving.length(), @leaving.length())
 
   // A bend shows over this length. A pin with no runs has only its neighbors to go by.
-  var reach = max(@pulley.circle.radius, longer_run)
-  if reach <= tolerance {
-    reach = max(reach, min(@previous.circle.radius, @next.circle.radius))
-  }
+  reach = max(@pulley.circle.radius, longer_run)
+  smaller_neighbor = min(@previous.circle.radius, @next.circle.radius)
+  is_in_line = bend.abs() * reach <= tolerance
+    and (reach > tolerance or bend.abs() * smaller_neighbor <= tolerance)
 
   // A belt that leaves in line with how it came either grazes the pulley or goes all the way
   // around. The bend's sign can't say which, since rounding decides that. It goes around only if
   // there's no run on either side, as in a crossed belt on two pulleys that touch.
-  if bend.abs() * reach <= tolerance {
+  if is_in_line {
     is_enclosed = @previous.could_enclose(@pulley) or @next.could_enclose(@pulley)
     return if longer_run == 0.0 and not is_enclosed { tau + min(bend, 0.0) } else { max(bend, 0.0) }
   }
 
-  // If the belt bends away from a pulley and gets no wrap there, its two runs overlap. That can't
-  // take up more than either has, or a belt that doubles back could be left with no turn at all.
-  overlap = -bend * @pulley.circle.radius
-  can_overlap = bend < 0.0 and overlap <= max(min(@arriving.length(), @leaving.length()), tolerance)
-  if can_overlap and @is_grazed(tolerance) { 0.0 } else { bend.floor_mod(tau) }
+  bend.floor_mod(tau)
 }
 
 // Returns the angle between the runs, from -pi to pi. It's positive if it follows the pulley's
 // turn.
 fn Corner.bend(self) -> F64 {
+  claim identical(result, @change_of_heading())
+
   (before, after) = (@arriving.direction, @leaving.direction)
   leftward = before.cross(after).atan2(before.dot(after))
   if @pulley.turn == :counterclockwise { leftward } else { -leftward }
@@ -94,20 +108,18 @@ fn Corner.bend(self) -> F64 {
 // Whether a belt that went straight between the pulley's neighbors would touch it. The bend alone
 // can't say, since the same miss bends a short run more than a long one.
 fn Corner.is_grazed(self, tolerance: F64) -> Bool {
+  (shorter_run, longer_run) =
+    (min(@arriving.length(), @leaving.length()), max(@arriving.length(), @leaving.length()))
+
+  // With no wrap between them, the two runs overlap. That can't take up more than either has, or a
+  // belt that doubles back could be left with no turn at all.
+  overlap = @bend().abs() * @pulley.circle.radius
+  if longer_run == 0.0 or overlap > max(shorter_run, tolerance) { return false }
+
   straight = run_between(@previous, @next, tolerance) else return false
   contact = @pulley.circle.center + straight.toward(@pulley.turn.side) * @pulley.circle.radius
   along = straight.direction.dot(contact - straight.from).clamp(0.0, straight.length())
   distance(straight.from + straight.direction * along, contact) <= tolerance
-}
-
-// Whether turning through the wrap's angle sends the belt along the leaving run. This is the check
-// on `angle`, which may itself use up one tolerance, so a second is left for rounding.
-fn Corner.fits(self, wrap: Wrap, tolerance: F64) -> Bool {
-  leftward = if @pulley.turn == :counterclockwise { wrap.angle } else { -wrap.angle }
-  heading = @arriving.direction.rotate(point(leftward.cos(), leftward.sin()))
-  miss = distance(heading, @leaving.direction) * max(@pulley.circle.radius, @leaving.length())
-  0.0 <= wrap.angle <= tau
-    and (miss <= 2.0 * tolerance or (wrap.angle == 0.0 and @is_grazed(tolerance)))
 }
 
 fn Pulley.could_enclose(self, other: Pulley) -> Bool {
