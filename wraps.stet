@@ -108,17 +108,17 @@ fn Corner.bend(self) -> F64 {
 // Whether a belt that went straight between the pulley's neighbors would touch it. The bend alone
 // can't say, since the same miss bends a short run more than a long one.
 fn Corner.is_grazed(self, tolerance: F64) -> Bool {
-  (shorter_run, longer_run) =
-    (min(@arriving.length(), @leaving.length()), max(@arriving.length(), @leaving.length()))
+  if @arriving.length() == 0.0 and @leaving.length() == 0.0 { return false }
 
-  // With no wrap between them, the two runs overlap. That can't take up more than either has, or a
-  // belt that doubles back could be left with no turn at all.
-  overlap = @bend().abs() * @pulley.circle.radius
-  if longer_run == 0.0 or overlap > max(shorter_run, tolerance) { return false }
+  // The bend slides the contact points around this pulley and its neighbors. If that takes them
+  // more than the tolerance out of line, the belt really turns, as where it doubles back.
+  bend = @bend().abs()
+  slide = bend * (@pulley.circle.radius + max(@previous.circle.radius, @next.circle.radius))
+  if slide * bend / 2.0 > tolerance { return false }
 
   straight = run_between(@previous, @next, tolerance) else return false
   contact = @pulley.circle.center + straight.toward(@pulley.turn.side) * @pulley.circle.radius
-  along = straight.direction.dot(contact - straight.from).clamp(0.0, straight.length())
+  along = straight.direction.dot(contact - straight.from).clamp(-slide, straight.length() + slide)
   distance(straight.from + straight.direction * along, contact) <= tolerance
 }
 

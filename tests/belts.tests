@@ -1,14 +1,6 @@
 import math { pi, tau }
 import tangents { Pulley, Turn, circle, point, thread_belt }
-import ./helpers { GridCircle, Motion, is_near }
-
-fn clockwise(x: F64, y: F64, radius: F64) -> Pulley {
-  Pulley { circle: circle(x, y, radius), turn: :clockwise }
-}
-
-fn counterclockwise(x: F64, y: F64, radius: F64) -> Pulley {
-  Pulley { circle: circle(x, y, radius), turn: :counterclockwise }
-}
+import ./helpers { GridCircle, Motion, clockwise, counterclockwise, is_near, moved }
 
 test "an open belt matches the handbook's formula" {
   belt = thread_belt([clockwise(0, 0, 30), clockwise(100, 0, 10)])
@@ -30,10 +22,6 @@ test "a belt around pins is a polygon" {
   belt = thread_belt([clockwise(0, 0, 0), clockwise(0, 3, 0), clockwise(4, 0, 0)])
   expect belt.length() == 12.0
   expect belt.wraps[0].angle.is_near(pi / 2.0, 1e-12)
-}
-
-fn moved(pulleys: [Pulley], motion: Motion) -> List<Pulley> {
-  pulleys.map(pulley => Pulley { ..pulley, circle: motion.circle(pulley.circle) })
 }
 
 test "a pulley that the belt only grazes adds nothing" (motion: Motion, is_inside: Bool) {
@@ -61,6 +49,23 @@ test "an idler gets a loop only if the belt misses it by more than the tolerance
       }
     }
   }
+}
+
+// The idler tilts a short run, so that it just misses a pulley that has no run after it.
+test "a pulley that's grazed where it touches the next gets no loop" {
+  idler = counterclockwise(0.7, -0.9 - 5e-7, 0.1)
+  belt = thread_belt([
+    counterclockwise(1, 1, 2),
+    counterclockwise(0, 0, 1),
+    idler,
+    counterclockwise(1, 0, 1),
+  ])
+  expect belt.wraps[3].angle == 0.0
+}
+
+test "a roller that nips the belt just before it leaves a pulley gets no loop" {
+  roller = counterclockwise(each(-1e-4, -1e-5, 0.0), 15, 5)
+  expect thread_belt([clockwise(0, 0, 10), roller, clockwise(100, 0, 10)]).wraps[1].angle == 0.0
 }
 
 test "a crossed belt goes all the way around two pulleys that touch" (motion: Motion) {

@@ -1,4 +1,4 @@
-import tangents { Answer, Circle, Line, Point, Target, circle, point }
+import tangents { Answer, Circle, Line, Point, Pulley, Target, circle, point }
 
 pub fn found<Solution: Owned>(take answer: Answer<Solution>) -> List<Solution> {
   match take answer {
@@ -53,4 +53,16 @@ pub fn Motion.target(self, original: Target) -> Target {
     :inside(given) => :inside(@circle(given))
     :around(given) => :around(@circle(given))
   }
+}
+
+pub fn clockwise(x: F64, y: F64, radius: F64) -> Pulley {
+  Pulley { circle: circle(x, y, radius), turn: :clockwise }
+}
+
+pub fn counterclockwise(x: F64, y: F64, radius: F64) -> Pulley {
+  Pulley { circle: circle(x, y, radius), turn: :counterclockwise }
+}
+
+pub fn moved(pulleys: [Pulley], motion: Motion) -> List<Pulley> {
+  pulleys.map(pulley => Pulley { ..pulley, circle: motion.circle(pulley.circle) })
 }

@@ -1,0 +1,137 @@
+// A wrap of 0 and a full turn end at the same point, so walking a belt can't tell them apart. These
+// tests work out a belt's length in ways that don't use its own angles.
+
+import math { pi, tau }
+import random { Rng }
+import tangents { Circle, Pulley, Turn, circle, point, thread_belt }
+import ./helpers { Motion, clockwise, counterclockwise, moved }
+
+fn opposite(turn: Turn) -> Turn {
+  if turn == :clockwise { :counterclockwise } else { :clockwise }
+}
+
+test "two pulleys match the handbook's formula, from far apart down to touching" (motion: Motion) {
+  for (large, small) in [(3.0, 0.0), (3.0, 1.0), (2.0, 2.0), (50.0, 0.01)] {
+    for gap in [-0.9e-6, 0.0, 0.9e-6, 1.1e-6, 1e-5, 1e-2, 1.0, 100.0] {
+      for (first, second) in [
+        (Turn.clockwise, Turn.clockwise),
+        (:clockwise, :counterclockwise),
+        (:counterclockwise, :clockwise),
+        (:counterclockwise, :counterclockwise),
+      ] {
+        needed = if first == second { large - small } else { large + small }
+        if needed == 0.0 and gap < 1e-5 { continue }
+
+        between = if gap < 1e-6 { needed } else { needed + gap }
+        slope = F64.asin(needed / between)
+        angles = [
+          pi + 2.0 * slope,
+          if first == second { pi - 2.0 * slope } else { pi + 2.0 * slope },
+        ]
+        pulleys = [
+          Pulley { circle: circle(0, 0, large), turn: first },
+          Pulley { circle: circle(needed + gap, 0, small), turn: second },
+        ]
+
+        belt = thread_belt(moved(pulleys, motion))
+        expect belt.wraps[0].angle.is_near(angles[0], 1e-7)
+        expect belt.wraps[1].angle.is_near(angles[1], 1e-7)
+        expected = 2.0 * between * slope.cos() + large * angles[0] + small * angles[1]
+        expect belt.length().is_near(expected, 1e-7)
+      }
+    }
+  }
+}
+
+// Returns the pulleys that a rubber band around them all would touch, counterclockwise, with the
+// band's length. By Cauchy's formula, that's the integral of how far they reach in each direction.
+fn rubber_band(circles: [Circle]) -> (List<Pulley>, F64) {
+  steps = 4096
+  var touched = List<Circle>(), length = 0.0
+  for step in 0..steps {
+    angle = tau * (F64(step) + 0.5) / F64(steps)
+    outward = point(angle.cos(), angle.sin())
+    farthest =
+      circles.max_by(each => each.center.dot(outward) + each.radius) else panic("no circles")
+    length += (farthest.center.dot(outward) + farthest.radius) * tau / F64(steps)
+    if touched.last() != farthest { touched.push(farthest) }
+  }
+
+  if touched.first() == touched.last() { _ = touched.pop() }
+  (touched.map(each => Pulley { circle: each, turn: :counterclockwise }), length)
+}
+
+test "a belt around the outside of its pulleys is as long as a rubber band" (
+  seed: u64,
+  motion: Motion,
+) {
+  var rng = random.new(seed)
+  (pulleys, length) = rubber_band(grid_pulleys(6, edit rng).map(pulley => pulley.circle))
+  if pulleys.size < 2 { return }
+
+  belt = thread_belt(moved(pulleys, motion))
+  expect belt.length().is_near(length, 1e-4)
+  expect belt.wraps.sum(wrap => wrap.angle).is_near(tau, 1e-9)
+}
+
+// On so small a grid, pulleys often touch or graze the belt. Some are pins.
+fn grid_pulleys(count: Size, edit rng: Rng) -> List<Pulley> {
+  List.filled_by(count, _ => {
+    (x, y, radius) = (F64(rng.between(-2, 2)), F64(rng.between(-1, 1)), F64(rng.below(5)) / 2.0)
+    if rng.chance(0.5) { clockwise(x, y, radius) } else { counterclockwise(x, y, radius) }
+  })
+}
+
+// Returns pulleys from the grid that can be threaded.
+fn grid_belt(edit rng: Rng) -> List<Pulley> {
+  loop {
+    pulleys = grid_pulleys(rng.between(2, 5), edit rng)
+    _ = thread_belt(pulleys) catch :cannot_join(_, _) { continue }
+    return pulleys
+  }
+}
+
+test "putting an idler against a run, on either side, doesn't change the belt" (
+  seed: u64,
+  motion: Motion,
+) {
+  var rng = random.new(seed)
+  for _ in 0..50 {
+    var pulleys = moved(grid_belt(edit rng), motion)
+    belt = thread_belt(pulleys)
+    at = rng.below(pulleys.size)
+    run = belt.runs[at]
+    if run.length() == 0.0 { continue }
+
+    // The run misses the idler, or presses on it, by up to the tolerance.
+    (radius, miss) = (0.1 * rng.float(), 0.99e-6 * (2.0 * rng.float() - 1.0))
+    contact = run.from + (run.to - run.from) * (0.02 + 0.96 * rng.float())
+    turn: Turn = if rng.chance(0.5) { :clockwise } else { :counterclockwise }
+    leftward = if turn == :clockwise { -(radius + miss) } else { radius + miss }
+    center = contact + run.direction.perpendicular() * leftward
+    pulleys.insert(at + 1, Pulley { circle: Circle { center, radius }, turn })
+
+    with_idler = thread_belt(pulleys)
+    expect with_idler.wraps[at + 1].angle.is_near(0, 1e-3)
+    expect with_idler.length().is_near(belt.length(), 1e-4)
+  }
+}
+
+test "a belt has the same wraps when it's threaded backward, from another pulley" (
+  seed: u64,
+  motion: Motion,
+) {
+  var rng = random.new(seed)
+  for _ in 0..50 {
+    pulleys = grid_belt(edit rng)
+    (size, start) = (pulleys.size, rng.below(pulleys.size))
+    order = List.filled_by(size, at => (start - at).floor_mod(size))
+    backward = order.map(at => Pulley { ..pulleys[at], turn: opposite(pulleys[at].turn) })
+
+    (belt, other) = (thread_belt(pulleys), thread_belt(moved(backward, motion)))
+    expect other.length().is_near(belt.length(), 1e-9)
+    for at, original in order {
+      expect other.wraps[at].angle.is_near(belt.wraps[original].angle, 1e-9)
+    }
+  }
+}
