@@ -107,15 +107,23 @@ spec fn Corner.change_of_heading(self) -> F64 {
   if @pulley.turn == :clockwise { -leftward } else { leftward }
 }
 
+spec fn Corner.longer_run(self) -> F64 {
+  max(how_far(@arriving.from, @arriving.to), how_far(@leaving.from, @leaving.to))
+}
+
+spec fn Corner.is_in_line(self, tolerance: F64) -> Bool {
+  @change_of_heading().abs() * max(@pulley.circle.radius, @longer_run()) <= tolerance
+}
+
 // Whether an angle turns the belt from one run onto the other. Only where those are in line within
 // the tolerance may it be rounded to no turn, or to a full turn if neither has any length.
 spec fn Corner.turns_by(self, angle: F64, tolerance: F64) -> Bool {
   change = @change_of_heading()
-  longer_run = max(how_far(@arriving.from, @arriving.to), how_far(@leaving.from, @leaving.to))
-  is_in_line = change.abs() * max(@pulley.circle.radius, longer_run) <= tolerance
   identical(angle, change.floor_mod(tau))
-    or (is_in_line and identical(angle, max(change, 0.0)))
-    or (is_in_line and longer_run == 0.0 and identical(angle, tau + min(change, 0.0)))
+    or (@is_in_line(tolerance) and identical(angle, max(change, 0.0)))
+    or (@is_in_line(tolerance)
+      and @longer_run() == 0.0
+      and identical(angle, tau + min(change, 0.0)))
 }
 
 spec fn Corner.has_wrap(self, wrap: Wrap, tolerance: F64) -> Bool {

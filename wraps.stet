@@ -75,6 +75,18 @@ fn Corner.wrap(self, angle: F64) -> Wrap {
 fn Corner.angle(self, tolerance: F64) -> F64 {
   claim @turns_by(result, tolerance)
 
+  // A belt that carries straight on gets no loop, however its bend was rounded.
+  claim if @is_in_line(tolerance) and @longer_run() > tolerance > 0.0 {
+    identical(result, max(@change_of_heading(), 0.0))
+  }
+
+  // A belt with no run to leave by goes around, unless a neighbor may hold the pulley.
+  claim if @is_in_line(tolerance) and @longer_run() == 0.0 and @pulley.circle.radius > tolerance {
+    [@previous, @next].any(
+      other => other.turn == @pulley.turn and other.circle.radius > @pulley.circle.radius
+    ) or identical(result, tau + min(@change_of_heading(), 0.0))
+  }
+
   bend = @bend()
   longer_run = max(@arriving.length(), @leaving.length())
 
