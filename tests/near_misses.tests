@@ -1,8 +1,11 @@
 // Drawings that miss a special case by about the tolerance, where rounding does the most harm.
 
 import random { Rng }
-import tangents { Contact, Circle, Target, circle, line, point, tangent_circles }
+import tangents {
+  Answer, Contact, Circle, TangentCircle, Target, circle, line, point, tangent_circles,
+}
 import ../solver/triples
+import ./helpers { count }
 
 // Returns a shape from a tiny grid, with about half of its numbers nudged.
 fn nudged_target(shape_seed: u64, nudge: F64, edit rng: Rng) -> Target {
@@ -15,6 +18,20 @@ fn nudged_target(shape_seed: u64, nudge: F64, edit rng: Rng) -> Target {
     1 => :line(line(n[0], n[1], n[2], n[3]))
     else => :circle(circle(n[0], n[1], n[4].abs()))
   }
+}
+
+// The same seed gives the same shape, so objects often coincide.
+fn shape_seeds(edit rng: Rng) -> [u64; 3] {
+  var seeds = [rng.next(), rng.next(), rng.next()]
+  for at in 1..3 {
+    if rng.chance(0.3) { seeds[at] = seeds[at - 1] }
+  }
+
+  seeds
+}
+
+fn drawing(seeds: [u64; 3], nudge: F64, edit rng: Rng) -> [Target; 3] {
+  triples.map(seeds, each => nudged_target(each, nudge, edit rng))
 }
 
 // Returns how far a solution is from touching an object on the side that its label states.
@@ -34,23 +51,86 @@ fn miss(solution: Circle, target: Target, contact: Contact) -> F64 {
 }
 
 test "there are at most eight solutions, and each touches as its label says" (seed: u64) {
-  var rng = random.new(seed)
+  var rng = random.new(seed), solved = 0
   for _ in 0..200 {
     tolerance = F64.pow(10, -13.0 + 11.0 * rng.float())
     nudge = tolerance * F64.pow(10, -2.0 + 3.0 * rng.float())
-    var seeds = [rng.next(), rng.next(), rng.next()]
-    for at in 1..3 {
-      if rng.chance(0.3) { seeds[at] = seeds[at - 1] }
-    }
-
-    targets = triples.map(seeds, each => nudged_target(each, nudge, edit rng))
+    targets = drawing(shape_seeds(edit rng), nudge, edit rng)
     answer = tangent_circles(targets, tolerance: tolerance) catch :tolerance_too_fine { continue }
     :found(solutions) = answer else continue
+    solved += 1
     expect solutions.size <= 8
     for solution in solutions {
       for at, target in targets {
         expect miss(solution.circle, target, solution.contacts[at]).abs() <= tolerance
       }
     }
+  }
+
+  // About half of these drawings have a list of solutions.
+  expect solved >= 40
+}
+
+fn listed(answer: Answer<TangentCircle>) -> List<TangentCircle> {
+  if answer is :found(solutions) { solutions } else { [] }
+}
+
+// A large solution moves much more than the objects do, so the allowance grows with its size.
+fn is_listed(exact: TangentCircle, answer: Answer<TangentCircle>) -> Bool {
+  allowance = 0.02 * (1.0 + exact.circle.radius)
+  listed(answer).any(each => {
+    each.sides() == exact.sides()
+      and (each.circle.center - exact.circle.center).length() <= allowance
+      and each.circle.radius.is_near(exact.circle.radius, allowance)
+  })
+}
+
+// A pin that's nudged becomes a tiny circle, which has different solutions outside and around it.
+fn with_pins_kept(nudged: [Target; 3]) -> [Target; 3] {
+  triples.map(nudged, target => {
+    :circle(ring) = target else return target
+    :circle(Circle { ..ring, radius: if ring.radius < 0.5 { 0.0 } else { ring.radius } })
+  })
+}
+
+test "a drawing that's well within the tolerance of a special case has that case's answer" (
+  seed: u64,
+) {
+  var rng = random.new(seed)
+  for _ in 0..200 {
+    (seeds, tolerance) = (shape_seeds(edit rng), F64.pow(10, -9.0 + 4.0 * rng.float()))
+    exact = tangent_circles(drawing(seeds, 0, edit rng))
+    nudged = with_pins_kept(drawing(seeds, tolerance / 100.0, edit rng))
+    answer = tangent_circles(nudged, tolerance: tolerance)
+    expect count(answer) == count(exact)
+    expect listed(exact).all(solution => is_listed(solution, answer))
+  }
+}
+
+// A solution that touches two objects at the same point may split or vanish when they're nudged.
+// Any other only moves.
+fn is_stable(solution: TangentCircle) -> Bool {
+  [a, b, c] = triples.map(solution.contacts, contact => contact.point)
+  [a - b, b - c, c - a].all(between => between.length() > 1e-3)
+}
+
+test "missing a special case by about the tolerance loses no other solution" (seed: u64) {
+  var rng = random.new(seed)
+  for _ in 0..200 {
+    (seeds, tolerance) = (shape_seeds(edit rng), F64.pow(10, -9.0 + 3.0 * rng.float()))
+    exact = tangent_circles(drawing(seeds, 0, edit rng))
+    stable = listed(exact).filter(is_stable)
+    nudged = drawing(seeds, tolerance * F64.pow(10, -1.0 + 2.0 * rng.float()), edit rng)
+    answer = tangent_circles(
+      with_pins_kept(nudged),
+      tolerance: tolerance,
+    ) catch :tolerance_too_fine {
+      // An enormous solution only fails the call if there's no other.
+      expect stable.is_empty()
+      continue
+    }
+
+    expect answer is not :infinitely_many or exact is :infinitely_many
+    expect stable.all(solution => is_listed(solution, answer))
   }
 }
