@@ -4,7 +4,7 @@
 import math { pi, tau }
 import random { Rng }
 import tangents { Circle, Pulley, Turn, circle, point, thread_belt }
-import ./helpers { Motion, clockwise, counterclockwise, moved }
+import ./helpers { Motion, grid_pulleys, moved }
 
 fn opposite(turn: Turn) -> Turn {
   if turn == :clockwise { :counterclockwise } else { :clockwise }
@@ -72,14 +72,6 @@ test "a belt around the outside of its pulleys is as long as a rubber band" (
   belt = thread_belt(moved(pulleys, motion))
   expect belt.length().is_near(length, 1e-4)
   expect belt.wraps.sum(wrap => wrap.angle).is_near(tau, 1e-9)
-}
-
-// On so small a grid, pulleys often touch or graze the belt. Some are pins.
-fn grid_pulleys(count: Size, edit rng: Rng) -> List<Pulley> {
-  List.filled_by(count, _ => {
-    (x, y, radius) = (F64(rng.between(-2, 2)), F64(rng.between(-1, 1)), F64(rng.below(5)) / 2.0)
-    if rng.chance(0.5) { clockwise(x, y, radius) } else { counterclockwise(x, y, radius) }
-  })
 }
 
 // Returns pulleys from the grid that can be threaded.

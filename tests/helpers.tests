@@ -1,3 +1,4 @@
+import random { Rng }
 import tangents { Answer, Circle, Line, Point, Pulley, Target, circle, point }
 
 pub fn found<Solution: Owned>(take answer: Answer<Solution>) -> List<Solution> {
@@ -65,4 +66,12 @@ pub fn counterclockwise(x: F64, y: F64, radius: F64) -> Pulley {
 
 pub fn moved(pulleys: [Pulley], motion: Motion) -> List<Pulley> {
   pulleys.map(pulley => Pulley { ..pulley, circle: motion.circle(pulley.circle) })
+}
+
+// On so small a grid, pulleys often touch or graze the belt. Some are pins.
+pub fn grid_pulleys(count: Size, edit rng: Rng) -> List<Pulley> {
+  List.filled_by(count, _ => {
+    (x, y, radius) = (F64(rng.between(-2, 2)), F64(rng.between(-1, 1)), F64(rng.below(5)) / 2.0)
+    if rng.chance(0.5) { clockwise(x, y, radius) } else { counterclockwise(x, y, radius) }
+  })
 }
