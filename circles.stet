@@ -126,7 +126,15 @@ fn labeled(root: Circle, targets: [Target; 3], orientations: [Oriented; 3]) -> T
 fn TangentCircle.is_straight(self, width: F64, tolerance: F64) -> Bool {
   [a, b, c] = triples.map(@contacts, contact => direction(contact.point, @circle.center))
   turn = max(distance(a, b), max(distance(b, c), distance(c, a)))
-  turn * width / 8.0 <= tolerance
+
+  // That formula is for slight turns, and would take a circle a few tolerances wide for a line.
+  turn * width / 8.0 <= tolerance and (turn <= 1.0 or @has_contacts_in_line(tolerance))
+}
+
+fn TangentCircle.has_contacts_in_line(self, tolerance: F64) -> Bool {
+  [a, b, c] = triples.map(@contacts, contact => contact.point)
+  longest = max(distance(a, b), max(distance(b, c), distance(c, a)))
+  (b - a).cross(c - a).abs() <= tolerance * longest
 }
 
 // A circle whose center is this many of the drawing's widths away is of no use in the drawing.

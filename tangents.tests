@@ -16,6 +16,10 @@ test "the check on a contact accepts only the true side" {
   }
 
   expect not touches(solution, shape, Contact { point: point(0, 4), side: truth }, 1e-6)
+  if shape is :line(_) {
+    expect not touches(solution, shape, Contact { point: point(0.01, 0), side: truth }, 1e-6)
+  }
+
   expect not touches(
     circle(0, 2, 2.000002),
     shape,
@@ -30,6 +34,22 @@ test "the check on a circle refuses one that crosses a target, or is on a side t
   expect solutions[0].solves([a, b, :left_of(floor)], 1e-6)
   expect not solutions[0].solves([a, b, :right_of(floor)], 1e-6)
   expect not solutions[0].solves([a, b, :line(line(0, 0, 1, 1))], 1e-6)
+}
+
+test "a target allows just the sides that it names" {
+  (edge, ring) = (line(0, 0, 1, 0), circle(0, 0, 1))
+  allowed: List<(Target, List<Side>)> = [
+    (:point(point(0, 0)), [:through]),
+    (:line(edge), [:left, :right]),
+    (:left_of(edge), [:left]),
+    (:right_of(edge), [:right]),
+    (:circle(ring), [:outside, :inside, :around]),
+    (:outside(ring), [:outside]),
+    (:inside(ring), [:inside]),
+    (:around(ring), [:around]),
+  ]
+
+  for (target, sides) in allowed { expect Side.all.filter(side => target.allows(side)) == sides }
 }
 
 test "the check on a line refuses a wrong side, direction or contact" {
@@ -48,6 +68,8 @@ test "the check on a line refuses a wrong side, direction or contact" {
     TangentLine { ..top, to: point(5, -1), sides: [:left, :right] },
     TangentLine { ..top, direction: point(-1, 0), sides: [:right, :right] },
     TangentLine { ..top, to: point(5.00001, 1) },
+    TangentLine { ..top, from: point(1.1e-6, 1) },
+    TangentLine { ..top, to: point(5.0 + 1.1e-6, 1) },
   )
 
   expect not wrong.touches(a, b, 1e-6)
@@ -57,3 +79,6 @@ test "the check on a line refuses a wrong side, direction or contact" {
 test "arranging keeps what's only a duplicate of something that was left out" {
   expect arrange([3, 2, 1], (a, b) => (a - b).abs() <= 1, n => u64(n)) == :found([1, 3])
 }
+
+// A drawing's width reaches to the far sides of its circles.
+expect width_of([:circle(circle(0, 0, 1)), :circle(circle(3, 4, 2)), :point(point(1, 1))]) == 8.0

@@ -1,5 +1,5 @@
 import math { pi, tau }
-import tangents { Pulley, Turn, circle, point, thread_belt }
+import tangents { BeltError, Pulley, Turn, circle, point, thread_belt }
 import ./helpers { GridCircle, Motion, clockwise, counterclockwise, is_near, moved }
 
 test "an open belt matches the handbook's formula" {
@@ -44,6 +44,7 @@ test "an idler gets a loop only if the belt misses it by more than the tolerance
           belt = thread_belt(moved([clockwise(0, 0, 10), idler, clockwise(1000, 0, 10)], motion))
           expected = if miss < 1e-6 { 0.0 } else { tau }
           expect belt.wraps[1].angle.is_near(expected, 0.02)
+          if miss < 0.0 { expect belt.wraps[1].angle > 0.0 }
           expect belt.length().is_near(2000.0 + 10.0 * tau + expected * radius, 1e-4)
         }
       }
@@ -117,6 +118,8 @@ test "the first pair that can't be joined is named" {
   expect thread_belt([far, big, big]) fails :cannot_join(1, 2)
   expect thread_belt([big]) fails :cannot_join(0, 0)
 }
+
+expect "{BeltError.cannot_join(2, 0)}" == "no straight run can join pulley 2 to pulley 0"
 
 test "bad input is refused" {
   expect thread_belt([]) fails :no_pulleys

@@ -54,6 +54,10 @@ test "points that are in line within the tolerance have no circle" {
   expect tangent_circles([start, :point(point(1, each(0.0, 1e-200, 1e-16, 0.9e-6))), end])
     is :no_solution
   expect count(tangent_circles([start, :point(point(1, 1.1e-6)), end])) == 1
+
+  close = Target.point(point(3e-6, 0))
+  expect tangent_circles([start, :point(point(1.5e-6, 0.9e-6)), close]) is :no_solution
+  expect count(tangent_circles([start, :point(point(1.5e-6, 1.1e-6)), close])) == 1
 }
 
 test "an enormous solution that floats can't place doesn't spoil an ordinary one" {
@@ -69,6 +73,32 @@ test "any other solution that floats can't place is a failure" {
   nearby: [Target; 3] = [:line(line(0, 0, 1, 0)), :point(point(0, 5)), :point(point(9, 6))]
   expect tangent_circles(nearby, tolerance: 1e-12) fails :tolerance_too_fine
   expect count(tangent_circles(nearby, tolerance: 1e-10)) == 2
+}
+
+// The second solution is too large to place. It's some 600 widths away, and then some 2,300.
+test "an enormous solution is only left out beyond 1,000 widths" {
+  (floor, left) = (Target.line(line(0, 0, 1, 0)), Target.point(point(0, 50)))
+  expect tangent_circles(
+    [floor, left, :point(point(100, 54))],
+    tolerance: 1e-10,
+  ) fails :tolerance_too_fine
+  expect count(tangent_circles([floor, left, :point(point(100, 52))], tolerance: 1e-10)) == 1
+}
+
+fn on_circle(radius: F64, turns: F64) -> Target {
+  :point(point((tau * turns).cos(), (tau * turns).sin()) * radius)
+}
+
+test "a solution has to differ from a point or a given circle by just the tolerance" {
+  (margin, counts) = each((0.9e-6, [0, 0, 0]), (1.5e-6, [1, 2, 2]))
+  tiny = [on_circle(margin, 0), on_circle(margin, 1.0 / 3.0), on_circle(margin, 2.0 / 3.0)]
+  expect count(tangent_circles(tiny)) == counts[0]
+
+  (ring, outer, inner) = (circle(0, 0, 1), 1.0 + margin, 1.0 - margin)
+  expect count(tangent_circles([:around(ring), on_circle(outer, 0), on_circle(outer, 0.5)]))
+    == counts[1]
+  expect count(tangent_circles([:inside(ring), on_circle(inner, 0), on_circle(inner, 0.5)]))
+    == counts[2]
 }
 
 test "bad input is refused" {

@@ -60,6 +60,12 @@ test "an object that's given twice leaves infinitely many, or none" (motion: Mot
   expect motion.solve([:line(ceiling), :line(floor), :right_of(floor)]) is :no_solution
 }
 
+test "two lines are the same up to the tolerance, and parallel beyond it" (motion: Motion) {
+  (near, far, above) = (line(0, 0.9e-6, 1, 0.9e-6), line(0, 1.1e-6, 1, 1.1e-6), point(0, 1))
+  expect motion.solve([:left_of(floor), :left_of(near), :point(above)]) is :infinitely_many
+  expect motion.solve([:left_of(floor), :left_of(far), :point(above)]) is :no_solution
+}
+
 // Fuzzing found this one and the next, which used up all of the solver's digits.
 test "two circles that are nearly the same, and nearly touch a third" {
   a = circle(1.341534607923187e-83, -1.341803684461419e-83, 1.000000000023174e-85)
