@@ -2,6 +2,7 @@
 
 ## Open questions
 - Should a belt that collides with something be refused? The spec only names pairs that can't be joined, and a crossed belt is legitimate. So a run may cross another run or a third pulley, and an idler that the belt doesn't reach gets a loop of nearly a full turn.
+- Is it acceptable that a belt comes out slightly long where it just misses a pulley that it grazes? The wrap is 0 there, so the two runs overlap, and the overlap is counted twice. It's about the miss times the radius over the shorter run, and at most the square root of twice the radius times the tolerance. The alternative was a full loop.
 - Is "nearest to a hint" measured to a solution's outline or to its center? It's the outline here, since that's what a person points at.
 - Does a given circle touch itself? Here it doesn't, since it would have no side and no contact point.
 - What should become of a solution that's too large for floats to place within the tolerance? It can't be returned, so the call fails, unless it's far outside the drawing and there are others. Then it's left out, which is the one exception to rule 3. README.md has the limits.
@@ -17,9 +18,12 @@
 
 ## Other rules
 - Where two circles touch, their shared line could be labeled in either direction. It's listed once, passing the first circle on its left, unless the other side was asked for.
-- A pulley that the belt only grazes has a wrap of 0, and not a full turn.
+- A pulley that the belt only grazes has a wrap of 0, and not a full turn. That includes one that a straight run between its neighbors would miss by no more than the tolerance, if the belt hardly bends there.
+- A belt goes all the way around a pulley that has no run on either side and no bend, unless a larger neighbor turns the same way.
+- A belt is never left with no turn at all. If counting its grazes as 0 would do that, each bend is taken as it is.
+- A pin's wrap has no length, but its angle is the belt's turn there.
 - A lone pulley can't be joined to itself, so it fails with `cannot_join(0, 0)`.
 - A drawing's width is the greatest distance across its objects, where a line counts as its two points. Lines are parallel if they drift by no more than the tolerance over that width.
 - A line whose two points are within the tolerance of each other is refused.
 - If any allowed combination of sides has infinitely many solutions, so does the whole answer.
-- A solution is `outside` a circle of radius 0, unless `around` was asked for.
+- A solution is `outside` a circle of radius 0, unless `around` was asked for. Any larger circle, however small, has its own solutions outside and around it, which are merged only if they're within the tolerance.
