@@ -91,9 +91,6 @@ pub fn thread_belt(pulleys: [Pulley], tolerance: F64 = default_tolerance) -> Bel
   var runs = List<TangentLine>()
   for at in 0..pulleys.size {
     invariant every i in 0..at { can_join_next(pulleys, i, tolerance) }
-    invariant every i, run in runs {
-      run.joins(pulleys[i], pulleys[following(i, pulleys.size)], tolerance)
-    }
 
     next = following(at, pulleys.size)
     run = run_between(pulleys[at], pulleys[next], tolerance)

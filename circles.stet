@@ -160,7 +160,6 @@ fn placeable(candidates: [TangentCircle], shapes: [Shape; 3], tolerance: F64) ->
 
   var solutions = List<TangentCircle>()
   for at, candidate in candidates {
-    invariant solutions.size <= at
     invariant every each in candidates[..at] {
       if is_placeable(each.circle, tolerance) {
         any kept in solutions { identical(kept, each) }

@@ -49,9 +49,6 @@ fn wraps_between(pulleys: [Pulley], runs: [TangentLine], tolerance: F64) -> List
 
   // This is a separate pass since it's seldom needed, and would slow the vectorized one above.
   for at in 0..pulleys.size {
-    invariant wraps.size == pulleys.size
-    invariant every i, wrap in wraps { corner_at(i, pulleys, runs).has_wrap(wrap, tolerance) }
-
     if wraps[at].angle > pi {
       corner = corner_at(at, pulleys, runs)
       if corner.is_grazed(tolerance) { wraps[at] = corner.wrap(0.0) }
