@@ -71,7 +71,7 @@ The tolerance is a distance in your own units, and is 1e-6 unless you give one. 
 - There's one exception. Nearly parallel objects can have an enormous solution beside the ordinary ones. If it's beyond that limit, and its center is about 1,000 times the drawing's width away or more, it's left out and the others are returned. A coarser tolerance raises the limit.
 
 ## What's proved, checked and tested
-The proofs cover calls that return, and measure in floats. terms.stet defines their terms apart from the code.
+The proofs cover calls that return, and measure in floats. terms.stet defines their terms apart from the code, except for "grazed" and the checks below.
 
 **Proved:**
 - **Input.** Every call refuses bad input. `tangent_lines` refuses nothing else, and `tangent_circles` only refuses good input if its solver finds a circle that floats can't place.

@@ -126,6 +126,7 @@ spec fn Corner.turns_by(self, angle: F64, tolerance: F64) -> Bool {
       and identical(angle, tau + min(change, 0.0)))
 }
 
+// `is_grazed` is the one judgment that's taken from the code, so only tests vouch for it.
 spec fn Corner.has_wrap(self, wrap: Wrap, tolerance: F64) -> Bool {
   identical(wrap.from, @arriving.to)
     and identical(wrap.to, @leaving.from)
