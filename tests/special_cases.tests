@@ -81,3 +81,20 @@ test "three lines that are nearly the same, and meet at one point" {
   c = line(-1, -1, 1, 5.907268403314062e-13)
   expect tangent_circles([:line(a), :line(b), :line(c)], tolerance: 2.4e-13) is :no_solution
 }
+
+// Survey coordinates are so large that floats round them to about 1e-9.
+test "three bearings from one station have no solution" {
+  (x, y) = (512_345.678, 5_412_345.678)
+  bearings = triples.map([30.0, 30.1, 30.3], degrees => {
+    (east, north) = (degrees.to_radians().cos(), degrees.to_radians().sin())
+    Target.line(line(x + 100.0 * east, y + 100.0 * north, x + 270.0 * east, y + 270.0 * north))
+  })
+
+  expect tangent_circles(bearings) is :no_solution
+}
+
+test "there's no speck of a solution where a ramp passes between a ball and the floor" {
+  (ball, ramp) = (circle(0, 1, 1), line(0, 1e-7, 1, 0.1))
+  solutions = found(tangent_circles([:line(floor), :circle(ball), :line(ramp)]))
+  expect solutions[0].circle.radius > 1e-3
+}
