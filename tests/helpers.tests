@@ -1,5 +1,5 @@
 import random { Rng }
-import tangents { Answer, Circle, Line, Point, Pulley, Target, circle, point }
+import tangents { Answer, Circle, Line, Point, Pulley, TangentCircle, Target, circle, point }
 
 pub fn found<Solution: Owned>(take answer: Answer<Solution>) -> List<Solution> {
   match take answer {
@@ -7,6 +7,10 @@ pub fn found<Solution: Owned>(take answer: Answer<Solution>) -> List<Solution> {
     :no_solution => panic("expected solutions, but there are none")
     :infinitely_many => panic("expected a list, but there are infinitely many")
   }
+}
+
+pub fn listed(answer: Answer<TangentCircle>) -> List<TangentCircle> {
+  if answer is :found(solutions) { solutions } else { [] }
 }
 
 // Returns the number of solutions, or none if there are infinitely many.

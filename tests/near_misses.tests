@@ -5,7 +5,7 @@ import tangents {
   Answer, Contact, Circle, TangentCircle, Target, circle, line, point, tangent_circles,
 }
 import ../solver/triples
-import ./helpers { count }
+import ./helpers { count, listed }
 
 // Returns a shape from a tiny grid, with about half of its numbers nudged.
 fn nudged_target(shape_seed: u64, nudge: F64, edit rng: Rng) -> Target {
@@ -69,10 +69,6 @@ test "there are at most eight solutions, and each touches as its label says" (se
 
   // About half of these drawings have a list of solutions.
   expect solved >= 40
-}
-
-fn listed(answer: Answer<TangentCircle>) -> List<TangentCircle> {
-  if answer is :found(solutions) { solutions } else { [] }
 }
 
 // A large solution moves much more than the objects do, so the allowance grows with its size.
