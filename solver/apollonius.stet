@@ -7,6 +7,7 @@
 import ./general
 import ./geometry { Circle, Line, Radii, distance }
 import ./oriented { Oriented, SignedCircle, Tangency, spacing }
+import ./specks
 import ./triples
 
 // A `family` has solutions of every radius in its ranges. In either case, only those with a
@@ -35,10 +36,14 @@ pub fn solve(shapes: [Oriented; 3], width: F64, tolerance: F64) -> Roots {
   if unrelated == 1 { return :isolated([]) }
 
   for at, each in relations {
-    if each is :touching(tangency) { return :isolated(circles_through(tangency, shapes[at])) }
+    :touching(tangency) = each else continue
+
+    // If the other shape passes through the tangency, the root is just that point.
+    if shapes[at].distance_to(tangency.point) <= tolerance { return :isolated([]) }
+    return :isolated(circles_through(tangency, shapes[at]))
   }
 
-  :isolated(general.solve(shapes))
+  :isolated(general.solve(shapes).filter(root => not specks.is_point(root, shapes, tolerance)))
 }
 
 fn relation(a: Oriented, b: Oriented, width: F64, tolerance: F64) -> Relation {

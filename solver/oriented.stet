@@ -1,6 +1,6 @@
 // Shapes with a chosen side. Once the sides are chosen, each tangency is a single equation.
 
-import ./geometry { Direction, Line, Point, direction, distance, midpoint }
+import ./geometry { Circle, Direction, Line, Point, direction, distance, midpoint }
 
 // A circle whose radius has a sign. Its normals point outward if that's positive, and inward if
 // it's negative. Two oriented shapes touch where they share both a point and a normal.
@@ -17,6 +17,21 @@ pub type Spacing = same | touching(Tangency) | apart | nested
 
 pub fn SignedCircle.point_with_normal(self, normal: Direction) -> Point {
   @center + normal * @radius
+}
+
+pub fn Oriented.distance_to(self, point: Point) -> F64 {
+  match self {
+    :circle(circle) => (distance(circle.center, point) - circle.radius.abs()).abs()
+    :line(line) => line.signed_distance(point).abs()
+  }
+}
+
+// Returns the shape's normal where a circle touches it.
+pub fn Oriented.normal_at(self, root: Circle) -> Direction {
+  match self {
+    :circle(circle) => (root.center - circle.center) / (root.radius + circle.radius)
+    :line(line) => line.normal()
+  }
 }
 
 pub fn spacing(a: SignedCircle, b: SignedCircle, tolerance: F64) -> Spacing {
