@@ -60,6 +60,17 @@ test "points that are in line within the tolerance have no circle" {
   expect count(tangent_circles([start, :point(point(1.5e-6, 1.1e-6)), close])) == 1
 }
 
+test "points that are in line have no circle, however unevenly they're spaced" {
+  (middle, end) = each((point(0.01, 5e-7), point(1, 0)), (point(1, 1e-7), point(1000, 0)))
+  expect tangent_circles([:point(point(0, 0)), :point(middle), :point(end)]) is :no_solution
+}
+
+test "an arc that leaves a line by a few tolerances is a solution" {
+  targets: [Target; 3] = [:line(line(0, 0, 100, 0)), :point(point(0, 0)), :point(point(100, 0.025))]
+  solutions = found(tangent_circles(targets, tolerance: 0.01))
+  expect solutions.map(each => each.circle.radius.round()) == [200_000.0]
+}
+
 test "an enormous solution that floats can't place doesn't spoil an ordinary one" {
   targets: [Target; 3] = [:line(line(0, 0, 1, 0)), :point(point(0, 50)), :point(point(100, 50.01))]
   expect found(tangent_circles(targets)).map(each => each.circle.radius.round()) == [50.0]
