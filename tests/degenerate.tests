@@ -1,8 +1,8 @@
-// A point isn't a solution. Moving the objects a little turns one into a true circle, which should
-// count only if they've moved by more than the tolerance.
+// A point and a straight line aren't solutions. Moving the objects a little turns either into a
+// true circle, which should count only if they've moved by more than the tolerance.
 
 import random { Rng }
-import tangents { Circle, Line, Point, Target, point, tangent_circles }
+import tangents { Circle, Line, Point, Target, circle, line, point, tangent_circles }
 import ../solver/triples
 import ./helpers { Motion, listed }
 
@@ -37,4 +37,59 @@ test "a speck counts only if the objects miss a common point by more than the to
 
   expect counts[1..5].all(within => within == counts[0])
   expect counts[5..].all(beyond => beyond > counts[0])
+}
+
+// Returns a circle that's level at (x, y). It lies above that point if its radius is positive.
+fn resting(x: F64, y: F64, radius: F64) -> Target {
+  if radius == 0.0 { :point(point(x, y)) } else { :circle(circle(x, y + radius, radius.abs())) }
+}
+
+fn level(y: F64) -> Target { :line(line(0, y, 1, y)) }
+
+fn small_radius(edit rng: Rng) -> F64 {
+  if rng.chance(0.3) { 0.0 } else { either_sign(0.1 + 0.1 * rng.float(), edit rng) }
+}
+
+// Returns each way that three objects can touch the x axis or be parallel to it, with one of them
+// moved by `miss`. With each is the radius of the circle that the axis bends into.
+fn along_axis(miss: F64, edit rng: Rng) -> List<([Target; 3], F64)> {
+  (before, after) = (F64.pow(100, rng.float()), F64.pow(100, rng.float()))
+  (radius, height) = (small_radius(edit rng), either_sign(1.0 + rng.float(), edit rng))
+  between = either_sign(0.3 + 0.2 * rng.float(), edit rng)
+  first = resting(-before, 0, small_radius(edit rng))
+  last = resting(after, 0, small_radius(edit rng))
+  (middle, lifted) = (resting(0, 0, radius), resting(0, miss, radius))
+  shifted = resting(miss, 0, radius + between)
+  [
+    ([first, lifted, last], before * after / (2.0 * miss)),
+    ([middle, shifted, last], between * after / (2.0 * miss)),
+    ([level(0), lifted, last], after * after / (2.0 * miss)),
+    ([level(height), lifted, last], 2.0 * height * (after / miss).powi(2)),
+    ([level(height), middle, shifted], 2.0 * height * (between / miss).powi(2)),
+  ]
+}
+
+test "a nearly straight circle counts exactly when no line is within the tolerance" (
+  seed: u64,
+  motion: Motion,
+) {
+  tolerance = 1e-3  // This is coarse, so that floats can place even the flattest of these circles.
+  var rng = random.new(seed)
+  (origin, ahead) = (motion.point(point(0, 0)), motion.point(point(1, 0)))
+  for tolerances in [1e-9, 0.01, 0.5, 0.9, 1.1, 2.0, 3.0] {
+    for (targets, radius) in along_axis(either_sign(tolerances * tolerance, edit rng), edit rng) {
+      var moved = triples.map(targets, target => motion.target(target))
+      rng.shuffle(edit moved)
+
+      // A parallel line is touched far away, but the other contacts are on the axis.
+      flat = listed(tangent_circles(moved, tolerance: tolerance)).count(each => {
+        each.circle.radius > radius.abs() / 2.0 and each.contacts.all(contact => {
+          height = (ahead - origin).cross(contact.point - origin)
+          contact.side is :left | :right or height.abs() < 5.0 * tolerance
+        })
+      })
+
+      expect flat == if tolerances < 1.0 { 0 } else { 1 }
+    }
+  }
 }
