@@ -81,9 +81,7 @@ fn find_candidates(targets: [Target; 3], tolerance: F64) -> List<TangentCircle>?
     match apollonius.solve(orientations, width, tolerance) {
       :family(ranges) => if ranges.any(range => range.overlaps(radii)) { return none }
       :isolated(roots) => for root in roots {
-        if not radii.has(root.radius) { continue }
-        candidate = labeled(root, targets, orientations)
-        if not candidate.is_straight(width, tolerance) { candidates.push(candidate) }
+        if radii.has(root.radius) { candidates.push(labeled(root, targets, orientations)) }
       }
     }
   }
@@ -118,23 +116,6 @@ fn allowed_radii(targets: [Target; 3], tolerance: F64) -> Radii {
 fn labeled(root: Circle, targets: [Target; 3], orientations: [Oriented; 3]) -> TangentCircle {
   contacts = triples.map([0, 1, 2], at => targets[at].contact(root, orientations[at]))
   TangentCircle { circle: root, contacts }
-}
-
-// Whether this is really a straight line, which rounding has bent into a huge circle. That's so if
-// it turns so little between its contacts that an arc across the whole drawing, turning as much,
-// would bow by no more than the tolerance.
-fn TangentCircle.is_straight(self, width: F64, tolerance: F64) -> Bool {
-  [a, b, c] = triples.map(@contacts, contact => direction(contact.point, @circle.center))
-  turn = max(distance(a, b), max(distance(b, c), distance(c, a)))
-
-  // That formula is for slight turns, and would take a circle a few tolerances wide for a line.
-  turn * width / 8.0 <= tolerance and (turn <= 1.0 or @has_contacts_in_line(tolerance))
-}
-
-fn TangentCircle.has_contacts_in_line(self, tolerance: F64) -> Bool {
-  [a, b, c] = triples.map(@contacts, contact => contact.point)
-  longest = max(distance(a, b), max(distance(b, c), distance(c, a)))
-  (b - a).cross(c - a).abs() <= tolerance * longest
 }
 
 // A circle whose center is this many of the drawing's widths away is of no use in the drawing.

@@ -8,6 +8,7 @@ import ./general
 import ./geometry { Circle, Line, Radii, distance }
 import ./oriented { Oriented, SignedCircle, Tangency, spacing }
 import ./specks
+import ./straight
 import ./triples
 
 // A `family` has solutions of every radius in its ranges. In either case, only those with a
@@ -21,7 +22,8 @@ type Relation = same | touching(Tangency) | parallel | unrelated
 pub fn solve(shapes: [Oriented; 3], width: F64, tolerance: F64) -> Roots {
   // Each relation is at the position of the shape that isn't part of it.
   [a, b, c] = shapes
-  relations = triples.map([(b, c), (c, a), (a, b)], ((x, y)) => relation(x, y, width, tolerance))
+  pairs = [(b, c), (c, a), (a, b)]
+  relations = triples.map(pairs, ((x, y)) => relation(x, y, width, tolerance))
   if relations.has(:parallel) { return :isolated([]) }
 
   // If all three touch at one point, so does a circle of any size.
@@ -39,11 +41,28 @@ pub fn solve(shapes: [Oriented; 3], width: F64, tolerance: F64) -> Roots {
     :touching(tangency) = each else continue
 
     // If the other shape passes through the tangency, the root is just that point.
-    if shapes[at].distance_to(tangency.point) <= tolerance { return :isolated([]) }
-    return :isolated(circles_through(tangency, shapes[at]))
+    is_degenerate = shapes[at].distance_to(tangency.point) <= tolerance
+      or straight.is_line_through(tangency, pairs[at], shapes[at], tolerance)
+    roots = circles_through(tangency, shapes[at])
+    return :isolated(roots.filter(root => is_ordinary(root, shapes) or not is_degenerate))
   }
 
-  :isolated(general.solve(shapes).filter(root => not specks.is_point(root, shapes, tolerance)))
+  :isolated(general.solve(shapes).filter(root => {
+    is_ordinary(root, shapes)
+      or not (specks.is_point(root, shapes, tolerance) or straight.is_line(root, shapes, tolerance))
+  }))
+}
+
+// A circle within this factor of a given one's size is plainly neither a point nor a line.
+const ordinary_ratio = 20.0
+
+// Where all three shapes nearly touch each other, a point and a line are both within the tolerance
+// of them. A root of ordinary size shouldn't be lost on that account.
+fn is_ordinary(root: Circle, shapes: [Oriented; 3]) -> Bool {
+  shapes.any(shape => {
+    shape is :circle(given)
+      and 1.0 / ordinary_ratio <= (root.radius / given.radius).abs() <= ordinary_ratio
+  })
 }
 
 fn relation(a: Oriented, b: Oriented, width: F64, tolerance: F64) -> Relation {

@@ -98,3 +98,9 @@ test "there's no speck of a solution where a ramp passes between a ball and the 
   solutions = found(tangent_circles([:line(floor), :circle(ball), :line(ramp)]))
   expect solutions[0].circle.radius > 1e-3
 }
+
+test "a circle of ordinary size is kept where the objects nearly touch a line at one point" {
+  (ball, close) = (circle(0, -1, 1), point(2e-3, 5e-7))
+  solutions = found(tangent_circles([:circle(ball), :point(point(0, 0)), :point(close)]))
+  expect solutions.map(each => each.circle.radius.round_to(4)) == [4.0]
+}
