@@ -104,3 +104,9 @@ test "a circle of ordinary size is kept where the objects nearly touch a line at
   solutions = found(tangent_circles([:circle(ball), :point(point(0, 0)), :point(close)]))
   expect solutions.map(each => each.circle.radius.round_to(4)) == [4.0]
 }
+
+test "a given circle isn't a solution, whether or not a side of it is asked for" {
+  (ring, on, near) = (circle(0, 0, 1), point(1, 0), point(-1.0 + each(1.5e-6, -1.5e-6), 0))
+  target = each(Target.inside(ring), Target.around(ring), Target.circle(ring))
+  expect tangent_circles([target, :point(on), :point(near)]) is :no_solution
+}
