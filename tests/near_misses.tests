@@ -2,7 +2,7 @@
 
 import random { Rng }
 import tangents {
-  Answer, Contact, Circle, TangentCircle, Target, circle, line, point, tangent_circles,
+  Answer, Contact, Circle, Side, TangentCircle, Target, circle, line, point, tangent_circles,
 }
 import ../solver/triples
 import ./helpers { count, listed }
@@ -128,5 +128,29 @@ test "missing a special case by about the tolerance loses no other solution" (se
 
     expect answer is not :infinitely_many or exact is :infinitely_many
     expect stable.all(solution => is_listed(solution, answer))
+  }
+}
+
+fn on_side(target: Target, side: Side) -> Target {
+  match (target, side) {
+    (:line(edge), :left) => :left_of(edge)
+    (:line(edge), :right) => :right_of(edge)
+    (:circle(ring), :outside) => :outside(ring)
+    (:circle(ring), :inside) => :inside(ring)
+    (:circle(ring), :around) => :around(ring)
+    else => target
+  }
+}
+
+test "asking for a solution's sides gives just the solutions with its label" (seed: u64) {
+  var rng = random.new(seed)
+  for _ in 0..200 {
+    targets = with_pins_kept(drawing(shape_seeds(edit rng), 1e-6, edit rng))
+    solutions = listed(tangent_circles(targets) catch :tolerance_too_fine { continue })
+    for solution in solutions {
+      sided = triples.map([0, 1, 2], at => on_side(targets[at], solution.sides()[at]))
+      expect listed(tangent_circles(sided))
+        == solutions.filter(each => each.sides() == solution.sides())
+    }
   }
 }
