@@ -81,7 +81,9 @@ fn find_candidates(targets: [Target; 3], tolerance: F64) -> List<TangentCircle>?
     match apollonius.solve(orientations, width, tolerance) {
       :family(ranges) => if ranges.any(range => range.overlaps(radii)) { return none }
       :isolated(roots) => for root in roots {
-        if radii.has(root.radius) { candidates.push(labeled(root, targets, orientations)) }
+        candidate = labeled(root, targets, orientations)
+        sided = triples.map([0, 1, 2], at => targets[at].narrowed(candidate.contacts[at].side))
+        if allowed_radii(sided, tolerance).has(root.radius) { candidates.push(candidate) }
       }
     }
   }

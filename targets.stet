@@ -41,6 +41,18 @@ fn Target.allows(self, side: Side) -> Bool {
   }
 }
 
+// Returns the target that asks for a side, unless this one has already chosen its own.
+fn Target.narrowed(self, side: Side) -> Target {
+  match (self, side) {
+    (:line(given), :left) => :left_of(given)
+    (:line(given), :right) => :right_of(given)
+    (:circle(given), :outside) => :outside(given)
+    (:circle(given), :inside) => :inside(given)
+    (:circle(given), :around) => :around(given)
+    else => self
+  }
+}
+
 // Orients the object each way that it allows, with its normal toward the solution's center. Inside
 // and around are the same orientation, and only the solution's radius tells them apart.
 fn Target.orientations(self) -> List<Oriented> {
