@@ -69,6 +69,17 @@ test "a roller that nips the belt just before it leaves a pulley gets no loop" {
   expect thread_belt([clockwise(0, 0, 10), roller, clockwise(100, 0, 10)]).wraps[1].angle == 0.0
 }
 
+test "idlers that a run touches get no loop, even beside each other or at the run's end" {
+  idlers: List<Pulley> = each(
+    [counterclockwise(480, 15.0 + 6e-7, 5), clockwise(500, 5.0 - 6e-7, 5)],
+    [clockwise(0.0025, 5, 5)],
+    [counterclockwise(0.01, 11.0 + 9e-7, 1)],
+  )
+
+  ends: List<Pulley> = [clockwise(3000, -990, 1000), clockwise(0, 0, 10)]
+  expect thread_belt(ends + idlers).length().is_near(thread_belt(ends).length(), 1e-6)
+}
+
 test "a crossed belt goes all the way around two pulleys that touch" (motion: Motion) {
   belt = thread_belt(moved([clockwise(0, 0, 1), counterclockwise(3, 0, 2)], motion))
   expect belt.length().is_near(3.0 * tau, 1e-9)
