@@ -3,8 +3,8 @@
 
 import math { pi, tau }
 import random { Rng }
-import tangents { Circle, Pulley, Turn, circle, point, thread_belt }
-import ./helpers { Motion, grid_pulleys, moved }
+import tangents { Circle, Pulley, TangentLine, Turn, circle, point, thread_belt }
+import ./helpers { Motion, clockwise, grid_pulleys, moved }
 
 fn opposite(turn: Turn) -> Turn {
   if turn == :clockwise { :counterclockwise } else { :clockwise }
@@ -83,6 +83,16 @@ fn grid_belt(edit rng: Rng) -> List<Pulley> {
   }
 }
 
+// Returns an idler on either side of a run, which misses it or presses on it by up to the
+// tolerance.
+fn idler_against(run: TangentLine, along: F64, radius: F64, edit rng: Rng) -> Pulley {
+  miss = 0.99e-6 * (2.0 * rng.float() - 1.0)
+  turn: Turn = if rng.chance(0.5) { :clockwise } else { :counterclockwise }
+  leftward = if turn == :clockwise { -(radius + miss) } else { radius + miss }
+  center = run.from + point(along, leftward).rotate(run.direction)
+  Pulley { circle: Circle { center, radius }, turn }
+}
+
 test "putting an idler against a run, on either side, doesn't change the belt" (
   seed: u64,
   motion: Motion,
@@ -95,18 +105,36 @@ test "putting an idler against a run, on either side, doesn't change the belt" (
     run = belt.runs[at]
     if run.length() == 0.0 { continue }
 
-    // The run misses the idler, or presses on it, by up to the tolerance.
-    (radius, miss) = (0.1 * rng.float(), 0.99e-6 * (2.0 * rng.float() - 1.0))
-    contact = run.from + (run.to - run.from) * (0.02 + 0.96 * rng.float())
-    turn: Turn = if rng.chance(0.5) { :clockwise } else { :counterclockwise }
-    leftward = if turn == :clockwise { -(radius + miss) } else { radius + miss }
-    center = contact + run.direction.perpendicular() * leftward
-    pulleys.insert(at + 1, Pulley { circle: Circle { center, radius }, turn })
+    along = run.length() * (0.02 + 0.96 * rng.float())
+    pulleys.insert(at + 1, idler_against(run, along, 0.1 * rng.float(), edit rng))
 
     with_idler = thread_belt(pulleys)
     expect with_idler.wraps[at + 1].angle.is_near(0, 1e-3)
     expect with_idler.length().is_near(belt.length(), 1e-4)
   }
+}
+
+test "a row of idlers along a run doesn't change the belt, whatever their sizes and spacing" (
+  seed: u64,
+  motion: Motion,
+) {
+  var rng = random.new(seed), threaded = 0
+  for _ in 0..100 {
+    (first, last) = (F64.pow(1000, rng.float()), F64.pow(1000, rng.float()))
+    var pulleys = moved([clockwise(9000, 0, last), clockwise(0, 0, first)], motion), along = 0.0
+    belt = thread_belt(pulleys)
+    for _ in 0..rng.between(1, 6) {
+      along += F64.pow(10, -4.0 + 7.0 * rng.float())
+      pulleys.push(idler_against(belt.runs[1], along, F64.pow(100, rng.float()) / 10.0, edit rng))
+    }
+
+    // Two idlers that press from opposite sides may overlap by more than the tolerance.
+    with_idlers = thread_belt(pulleys) catch :cannot_join(2.., 3..) { continue }
+    threaded += 1
+    expect with_idlers.length().is_near(belt.length(), 1e-6)
+  }
+
+  expect threaded >= 80
 }
 
 test "a belt has the same wraps when it's threaded backward, from another pulley" (
