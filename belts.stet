@@ -98,6 +98,7 @@ pub fn thread_belt(pulleys: [Pulley], tolerance: F64 = default_tolerance) -> Bel
     runs.push(run)
   }
 
+  straighten(pulleys, edit runs, tolerance)
   wraps = wraps_between(pulleys, runs, tolerance)
   if not wraps.all(wrap => 0.0 <= wrap.angle <= tau) { panic("a wrap's angle is out of range") }
   Belt { runs, wraps }

@@ -5,7 +5,7 @@
 
 pub module
 
-part input, answer, targets, circles, lines, belts, wraps, terms
+part input, answer, targets, circles, lines, belts, grazes, wraps, terms
 
 import math { pi, tau }
 import ./solver/apollonius
