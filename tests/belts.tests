@@ -113,6 +113,12 @@ test "a belt on nested pulleys that touch at nearly one point goes around someth
   expect belt.wraps.sum(wrap => wrap.angle) >= tau - 1e-5
 }
 
+test "a belt on nested pulleys that touch at nearly one point goes around the largest" {
+  nested = [(-1e-7, 8.0), (1e-7, 8.5), (1e-7, 5.0), (-2e-7, 6.0)]
+  belt = thread_belt(nested.map(((x, radius)) => counterclockwise(x, radius, radius)))
+  expect belt.length().is_near(8.5 * tau, 1e-6)
+}
+
 test "a pin where two pulleys cross turns the belt by the angle between them" (motion: Motion) {
   corner = 2.0 * F64.asin(3.0 / 5.0)
   for (pin, expected) in [(counterclockwise(0, 4, 0), corner), (clockwise(0, 4, 0), tau - corner)] {
