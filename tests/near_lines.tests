@@ -6,7 +6,7 @@ import random { Rng }
 import tangents {
   Belt, Circle, Hand, Point, Pulley, TangentLine, point, tangent_lines, thread_belt,
 }
-import ./helpers { count, grid_pulleys }
+import ./helpers { clockwise, count, counterclockwise, grid_pulleys }
 
 // Where a drawing is put. Its unit is 1e4 to 1e12 tolerances long.
 data Frame { origin: Point, x_axis: Point, unit: F64, tolerance: F64 }
@@ -152,6 +152,30 @@ test "a belt that's well within the tolerance of a special case has that case's 
     }
 
     belt = thread_belt(pulleys, frame.tolerance)
+    for at, wrap in belt.wraps { expect wrap.angle.is_near(expected.wraps[at].angle, 1e-3) }
+  }
+}
+
+// The closer two radii are, the farther a nudge moves the point where the pulleys touch.
+test "pulleys that touch at nearly one point have the wraps that they would at one" (seed: u64) {
+  var rng = random.new(seed)
+  for _ in 0..200 {
+    exact = List.filled_by(rng.between(3, 6), _ => {
+      radius = F64(rng.between(1, 30)) / 10.0
+      if rng.chance(0.3) {
+        clockwise(0, -radius, radius)
+      } else {
+        counterclockwise(0, radius, radius)
+      }
+    })
+
+    expected = thread_belt(exact) catch :cannot_join(from, to) {
+      expect exact[from] == exact[to]
+      continue
+    }
+
+    frame = random_frame(edit rng)
+    belt = thread_belt(frame.nudged(exact, 0.2, edit rng), frame.tolerance)
     for at, wrap in belt.wraps { expect wrap.angle.is_near(expected.wraps[at].angle, 1e-3) }
   }
 }
