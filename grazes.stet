@@ -26,6 +26,10 @@ fn straighten(pulleys: [Pulley], edit runs: [TangentLine], tolerance: F64) {
   }
 
   if bearing.size == pulleys.size { return }
+  if bearing.is_empty() and shared_tangent(pulleys, tolerance) is some(tangent) {
+    lay_along(tangent, Stretch { first: 0, last: 0 }, pulleys, edit runs, tolerance)
+  }
+
   for at, first in bearing {
     last = bearing[following(at, bearing.size)]
     pull(Stretch { first, last }, pulleys, edit runs, tolerance)
@@ -36,6 +40,13 @@ fn straighten(pulleys: [Pulley], edit runs: [TangentLine], tolerance: F64) {
     around = Stretch { first: preceding(at, pulleys.size), last: following(at, pulleys.size) }
     pull(around, pulleys, edit runs, tolerance)
   }
+}
+
+// Returns the line that the pulleys share, supposing that they all touch at one point. The two
+// whose centers are then farthest apart say best where it is.
+fn shared_tangent(pulleys: [Pulley], tolerance: F64) -> TangentLine? {
+  across = pulleys.sorted_by(pulley => passed_on(pulley.turn.side, pulley.circle).radius)
+  run_between(try across.first(), try across.last(), tolerance)
 }
 
 // Lays a stretch along the run between its ends, if it bends back somewhere and that run will do.
