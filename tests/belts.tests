@@ -69,6 +69,11 @@ test "a roller that nips the belt just before it leaves a pulley gets no loop" {
   expect thread_belt([clockwise(0, 0, 10), roller, clockwise(100, 0, 10)]).wraps[1].angle == 0.0
 }
 
+test "a roller that nips the belt adds nothing to its length" {
+  belt = thread_belt([clockwise(0, 0, 10), counterclockwise(-3e-3, 15, 5), clockwise(100, 0, 10)])
+  expect belt.length().is_near(200.0 + 10.0 * tau, 1e-6)
+}
+
 test "idlers that a run touches get no loop, even beside each other or at the run's end" {
   idlers: List<Pulley> = each(
     [counterclockwise(480, 15.0 + 6e-7, 5), clockwise(500, 5.0 - 6e-7, 5)],
