@@ -4,7 +4,7 @@
 import math { pi, tau }
 import random { Rng }
 import tangents { Circle, Pulley, TangentLine, Turn, circle, point, thread_belt }
-import ./helpers { Motion, clockwise, grid_pulleys, moved }
+import ./helpers { Motion, clockwise, counterclockwise, grid_pulleys, moved }
 
 fn opposite(turn: Turn) -> Turn {
   if turn == :clockwise { :counterclockwise } else { :clockwise }
@@ -110,7 +110,7 @@ test "putting an idler against a run, on either side, doesn't change the belt" (
 
     with_idler = thread_belt(pulleys)
     expect with_idler.wraps[at + 1].angle.is_near(0, 1e-3)
-    expect with_idler.length().is_near(belt.length(), 1e-4)
+    expect with_idler.length().is_near(belt.length(), 1e-6)
   }
 }
 
@@ -135,6 +135,21 @@ test "a row of idlers along a run doesn't change the belt, whatever their sizes 
   }
 
   expect threaded >= 80
+}
+
+test "a roller that nips the belt just beyond either end of a run doesn't change its length" (
+  seed: u64,
+  motion: Motion,
+) {
+  var rng = random.new(seed)
+  (large, small) = (F64.pow(1000, rng.float()), F64.pow(100, rng.float()))
+  var pulleys: List<Pulley> = [clockwise(0, 0, large), clockwise(5000, 0, large)]
+
+  // This far along, the pulley has curved away from the roller by up to half the tolerance.
+  beyond = (1e-6 * (large + small)).sqrt() * rng.float()
+  x = if rng.chance(0.5) { -beyond } else { 5000.0 + beyond }
+  pulleys.insert(1, counterclockwise(x, large + small + 0.9e-6 * (rng.float() - 0.5), small))
+  expect thread_belt(moved(pulleys, motion)).length().is_near(10_000.0 + large * tau, 1e-6)
 }
 
 test "a belt has the same wraps when it's threaded backward, from another pulley" (
