@@ -14,13 +14,16 @@ pub data Pulley { circle: Circle, turn: Turn }
 // to the first pulley.
 pub data Belt { runs: List<TangentLine>, wraps: List<Wrap> }
 
+// Returns the length of the runs and wraps. Where two runs overlap, that's counted once.
 pub fn Belt.length(self) -> F64 {
   claim identical(
     result,
-    math.exact_sum(@runs.map(run => how_far(run.from, run.to)) + @wraps.map(wrap => wrap.length)),
+    math.exact_sum(
+      @runs.map(run => how_far(run.from, run.to)) + @wraps.map(wrap => wrap.share_of_belt())
+    ),
   )
 
-  math.exact_sum(@runs.map(run => run.length()) + @wraps.map(wrap => wrap.length))
+  math.exact_sum(@runs.map(run => run.length()) + @wraps.map(wrap => wrap.length - wrap.overlap()))
 }
 
 // `cannot_join` has the positions of the first two neighbors that no single run can join. One is

@@ -133,3 +133,8 @@ spec fn Corner.has_wrap(self, wrap: Wrap, tolerance: F64) -> Bool {
     and identical(wrap.length, wrap.angle * @pulley.circle.radius)
     and (@turns_by(wrap.angle, tolerance) or (wrap.angle == 0.0 and @is_grazed(tolerance)))
 }
+
+// A wrap with no angle whose ends differ leads backward, over belt that a run has already covered.
+spec fn Wrap.share_of_belt(self) -> F64 {
+  @length - (if @angle == 0.0 { how_far(@from, @to) } else { 0.0 })
+}

@@ -6,6 +6,12 @@ part of tangents
 // measured in the direction of the pulley's own turn.
 pub data Wrap { from: Point, to: Point, angle: F64, length: F64 }
 
+// Returns how far the two runs overlap. That's 0 except where a roller nips the belt just before it
+// leaves a pulley, or just after it arrives, so that one run starts a little before the other ends.
+pub fn Wrap.overlap(self) -> F64 {
+  if @angle == 0.0 { distance(@from, @to) } else { 0.0 }
+}
+
 // A pulley, with its neighbors and the runs that join it to them.
 type Corner {
   previous: Pulley,
