@@ -126,12 +126,21 @@ spec fn Corner.turns_by(self, angle: F64, tolerance: F64) -> Bool {
       and identical(angle, tau + min(change, 0.0)))
 }
 
-// `is_grazed` is the one judgment that's taken from the code, so only tests vouch for it.
+// Whether rolling the pulley around either neighbor, by the bend, would keep it within the
+// tolerance of a straight line.
+spec fn Corner.hardly_bends(self, tolerance: F64) -> Bool {
+  bend = @change_of_heading().abs()
+  orbit = @pulley.circle.radius + max(@previous.circle.radius, @next.circle.radius)
+  not (bend * orbit * bend / 2.0 > tolerance)
+}
+
+// `is_grazed` is the one judgment that's taken from the code, so `hardly_bends` limits its harm.
 spec fn Corner.has_wrap(self, wrap: Wrap, tolerance: F64) -> Bool {
   identical(wrap.from, @arriving.to)
     and identical(wrap.to, @leaving.from)
     and identical(wrap.length, wrap.angle * @pulley.circle.radius)
-    and (@turns_by(wrap.angle, tolerance) or (wrap.angle == 0.0 and @is_grazed(tolerance)))
+    and (@turns_by(wrap.angle, tolerance)
+      or (wrap.angle == 0.0 and @hardly_bends(tolerance) and @is_grazed(tolerance)))
 }
 
 // A wrap with no angle whose ends differ leads backward, over belt that a run has already covered.

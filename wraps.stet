@@ -120,9 +120,11 @@ fn Corner.bend(self) -> F64 {
   if @pulley.turn == :counterclockwise { leftward } else { -leftward }
 }
 
-// Whether a belt that went straight between the pulley's neighbors would touch it. The bend alone
-// can't say, since the same miss bends a short run more than a long one.
+// Whether a belt that went straight between the pulley's neighbors would touch it. This is for the
+// grazes that `straighten` has to leave, such as one that's just beyond the end of that run.
 fn Corner.is_grazed(self, tolerance: F64) -> Bool {
+  claim if result { @hardly_bends(tolerance) }
+
   if @arriving.length() == 0.0 and @leaving.length() == 0.0 { return false }
 
   // The bend slides the contact points around this pulley and its neighbors. If that takes them

@@ -103,7 +103,7 @@ test "a crossed belt on pulleys that barely miss each other still goes around th
     counterclockwise(1.5, 0, 1.5),
     counterclockwise(0.5 - gap / 2.0, 0, 0.5),
   ]
-  expect thread_belt(pulleys).length() > 1.99 * tau
+  expect thread_belt(pulleys).length().is_near(3.0 * tau, 1e-6)
 }
 
 // Fuzzing found this one, whose length was about 1e-6.
