@@ -47,6 +47,10 @@ pub fn thread_belt(pulleys: [Pulley], tolerance: F64 = default_tolerance) -> Bel
     and every pulley in pulleys { is_valid_circle(pulley.circle, tolerance) }
 
   claim (fails InputError) == not is_valid
+  claim if fails InputError(error) and error.culprit() is some(at) {
+    at < pulleys.size and not is_valid_circle(pulleys[at].circle, tolerance)
+  }
+
   claim if succeeds {
     result.runs.size == pulleys.size and result.wraps.size == pulleys.size
   }

@@ -23,6 +23,10 @@ pub fn tangent_circles(
     and every target in targets { is_valid_shape(target.shape(), tolerance) }
 
   claim if is_valid { succeeds or fails :tolerance_too_fine } else { fails }
+  claim if fails InputError(error) and error.culprit() is some(at) {
+    at < 3 and not is_valid_shape(targets[at].shape(), tolerance)
+  }
+
   claim if succeeds and result is :found(list) {
     not list.is_empty() and every solution in list { solution.solves(targets, tolerance) }
   }

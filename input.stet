@@ -28,7 +28,7 @@ pub InputError is Shown {
 }
 
 fn check_tolerance(tolerance: F64) fails InputError {
-  claim succeeds == is_valid_tolerance(tolerance)
+  claim if is_valid_tolerance(tolerance) { succeeds } else { fails :invalid_tolerance }
 
   // Beyond this range, the squares of a drawing's lengths could overflow or vanish.
   if not (1e-100 <= tolerance <= 1e100) { fail :invalid_tolerance }
@@ -36,6 +36,7 @@ fn check_tolerance(tolerance: F64) fails InputError {
 
 fn check_hint(hint: Point?, tolerance: F64) fails InputError {
   claim if is_valid_tolerance(tolerance) { succeeds == is_valid_hint(hint, tolerance) }
+  claim succeeds or fails :invalid_hint or fails :tolerance_too_fine
 
   near = hint else return
   if not near.is_finite() { fail :invalid_hint }
@@ -46,6 +47,7 @@ fn check_hint(hint: Point?, tolerance: F64) fails InputError {
 
 fn check_shape(shape: Shape, at: Size, tolerance: F64) fails InputError {
   claim if is_valid_tolerance(tolerance) { succeeds == is_valid_shape(shape, tolerance) }
+  claim if fails InputError(error) and error.culprit() is some(blamed) { blamed == at }
 
   if not shape.is_finite() { fail :not_finite(at) }
   if shape is :circle(given) and given.radius < 0.0 { fail :negative_radius(at) }

@@ -32,6 +32,10 @@ pub fn tangent_lines(
       and is_valid_circle(first, tolerance)
       and is_valid_circle(second, tolerance))
 
+  claim if fails InputError(error) and error.culprit() is some(at) {
+    at < 2 and not is_valid_circle([first, second][at], tolerance)
+  }
+
   claim if succeeds and result is :found(list) {
     not list.is_empty() and every tangent in list {
       tangent.touches(first, second, tolerance)

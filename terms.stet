@@ -65,6 +65,14 @@ spec fn is_valid_hint(hint: Point?, tolerance: F64) -> Bool {
   is_valid_point(near, tolerance)
 }
 
+// The position of the object that an error blames.
+spec fn InputError.culprit(self) -> Size? {
+  match self {
+    :not_finite(at) | :negative_radius(at) | :no_direction(at) => at
+    :invalid_hint | :invalid_tolerance | :tolerance_too_fine => none
+  }
+}
+
 spec fn is_asked_for(sides: [Hand; 2], first_side: Hand?, second_side: Hand?) -> Bool {
   (first_side else sides[0]) == sides[0] and (second_side else sides[1]) == sides[1]
 }
