@@ -48,7 +48,7 @@ That's examples/basic.stet. For a picture of six constructions, run `stet build 
 |-|-|
 | `tangent_circles(targets, hint, tolerance)` | An `Answer` of up to eight solutions, each with its `circle` and three `contacts`, which have a `point` and a `side`. |
 | `tangent_lines(first, second, first_side, second_side, hint, tolerance)` | An `Answer` of up to four lines, each with its contact points `from` and `to`, its `direction` and its `sides`. |
-| `thread_belt(pulleys, tolerance)` | A `Belt` with its `runs`, `wraps` and `length()`. It fails with `cannot_join(i, j)` if no run can join two neighbors. It doesn't look for collisions, so a run may cross another run or a third pulley. |
+| `thread_belt(pulleys, tolerance)` | A `Belt` with its `runs`, `wraps` and `length()`. It fails with `cannot_join(i, j)` if no run can join two neighbors. It doesn't look for collisions, so a run may cross another run or a third pulley. Where a roller nips the belt at the end of a wrap, two runs may overlap by its `wrap.overlap()`, which the length counts once. |
 
 The sides, hint and tolerance are optional. An `Answer` is `no_solution`, `infinitely_many` or `found(list)`. The solution whose outline is nearest to the hint is first, and without a hint the smallest is. A radius may be 0, for a pin or the tangents from a point. Bad input fails with an `InputError`.
 
@@ -66,27 +66,28 @@ A tangent line passes each circle on the `:left` or the `:right`, as seen going 
 ## Tolerance
 The tolerance is a distance in your own units, and is 1e-6 unless you give one. Objects that touch, coincide or lie in line within it are treated as doing so exactly, so one construction's results can be another's targets.
 
-- A point, a straight line and a circle that you gave don't count as tangent circles. So three points in a row have no solution.
+- A point, a straight line and a circle that you gave don't count as tangent circles. So three points in a row have no solution, and nor do three lines through one point.
 - Floats can only keep to the tolerance for numbers up to 1e14 times its size. A larger number, in the objects, the hint or a solution, fails with `tolerance_too_fine`.
-- There's one exception. Nearly parallel objects can have an enormous solution beside the ordinary ones. If it's beyond that limit, and its center is about 1,000 times the drawing's width away or more, it's left out and the others are returned. A coarser tolerance raises the limit.
+- There's one exception. Nearly parallel objects can have an enormous solution beside the ordinary ones. If it's beyond that limit, and its center is about 1,000 times the drawing's width away or more, it's left out and the others are returned, even if it's the nearest to the hint. A coarser tolerance raises the limit.
 
 ## What's proved, checked and tested
-The proofs cover calls that return, and measure in floats. terms.stet defines their terms apart from the code, except for "grazed" and the checks below.
+The proofs cover calls that return, and measure in floats. terms.stet defines their terms apart from the code, except for "grazed", the side that each `Turn` passes, and the checks below.
 
 **Proved:**
-- **Input.** Every call refuses bad input. `tangent_lines` refuses nothing else, and `tangent_circles` only refuses good input if its solver finds a circle that floats can't place.
+- **Input.** Every call refuses bad input, and an error that names an object names a bad one. `tangent_lines` refuses nothing else, and `tangent_circles` only refuses good input if its solver finds a circle that floats can't place.
 - **Order.** A `found` list is never empty, and has no two solutions that are the same within the tolerance. It's in order of distance from the hint, or else of size. A solution is only merged into a duplicate that's at least as near.
 - **Lines.** Each pair of sides that you allow, and that the circles leave room for, has its line or a duplicate in the list. The answer is `infinitely_many` exactly when the circles are the same for such a pair of sides, and `no_solution` exactly when none has room.
 - **Circles.** Every circle that the solver finds, and that floats can place, is in the list or has a duplicate there, and none is nearer to the hint than the first. `no_solution` and `infinitely_many` are the solver's own verdicts. The proof stops there, and the solver is only tested.
 - **Belts.** Good pulleys are threaded exactly when their centers and radii leave room for one run between each pair of neighbors. Otherwise `cannot_join` names the first pair that has none. A belt has one run and one wrap per pulley, each of which ends where the next begins.
-- **Lengths.** A belt's length is the sum of its runs and wraps, and a wrap's is its angle times its radius. That angle is the belt's change of heading in the pulley's direction. It's only rounded, to 0 or a full turn, where the two runs are in line within the tolerance or the pulley is judged to be grazed. It's never rounded to a full turn if either run has any length.
+- **Lengths.** A belt's length is the sum of its runs and wraps, less their overlaps, and a wrap's is its angle times its radius. That angle is the belt's change of heading in the pulley's direction. It's only rounded, to 0 or a full turn, where the two runs are in line within the tolerance or the belt hardly bends at a pulley that's judged to be grazed. It's never rounded to a full turn if either run has any length.
 
 **Checked on every call,** and it's proved that no answer skips the check. A wrong answer would be a panic.
 - Each circle, line and run touches each of its objects within the tolerance, at its contact point and on the side that its label states. That's also the side that you asked for.
 - Each wrap's angle is from 0 to a full turn.
 
 **Only tested:**
-- That the circle solver misses nothing, is right about `no_solution` and `infinitely_many`, and only leaves out a circle that's enormous and remote. The tests plant circles with every label, and compare with a separate model on grids full of special cases, which they also turn, move and nudge by about the tolerance.
-- Judging whether a pulley is grazed, and so that no belt gains or loses a full turn. The tests compare with handbook formulas and with a rubber band, put idlers against runs, thread belts backward and nudge them.
+- That the circle solver misses nothing, is right about `no_solution` and `infinitely_many`, and only leaves out a circle that's enormous and remote. The tests plant circles with every label, and compare with a separate model on grids full of special cases, which they also turn, move and nudge by about the tolerance. They also draw objects that nearly cross at one point or nearly touch one line.
+- Judging whether a pulley is grazed, and so that no belt gains or loses a full turn. The tests compare with handbook formulas and with a rubber band, put rows of idlers against runs, thread belts backward and nudge them.
 - That the checks refuse wrong answers, and that no input makes one panic. Lines and belts are tried on near misses at scales from 1e-90 to 1e90, and out to the largest numbers that the tolerance allows.
-- Which `InputError` a call fails with.
+- Which kind of `InputError` a call fails with.
+- That there are at most eight circles, and that a line's `direction` has length 1.
