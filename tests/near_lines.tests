@@ -123,7 +123,7 @@ fn expect_loop(belt: Belt, pulleys: [Pulley], tolerance: F64) {
   expect turned >= tau - min(shortfall, tau / 2.0)
 }
 
-test "a nudged belt is one loop, unless a pair has no room for a run" (seed: u64) {
+fn expect_nudged_loops(seed: u64) {
   var rng = random.new(seed), threaded = 0
   for _ in 0..200 {
     (frame, exact) = (random_frame(edit rng), grid_pulleys(rng.between(2, 4), edit rng))
@@ -139,6 +139,15 @@ test "a nudged belt is one loop, unless a pair has no room for a run" (seed: u64
 
   // About half of these can be threaded.
   expect threaded >= 40
+}
+
+test "a nudged belt is one loop, unless a pair has no room for a run" (seed: u64) {
+  expect_nudged_loops(seed)
+}
+
+// Fuzzing found this seed, which has a graze at the very limit and far from the origin.
+test "rounding doesn't take a straightened run beyond the tolerance" {
+  expect_nudged_loops(17062451566776855522)
 }
 
 test "a belt that's well within the tolerance of a special case has that case's wraps" (seed: u64) {
