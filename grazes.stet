@@ -94,7 +94,7 @@ fn lay_along(
 
     sides = [pulleys[at].turn.side, pulleys[next].turn.side]
     piece = TangentLine { from, to, direction: straight.direction, sides }
-    if not piece.touches(pulleys[at].circle, pulleys[next].circle, tolerance) { return }
+    if not piece.surely_touches(pulleys[at].circle, pulleys[next].circle, tolerance) { return }
     pieces.push((at, piece))
     if next == stretch.last { break }
     at = next
@@ -102,6 +102,14 @@ fn lay_along(
   }
 
   for (position, piece) in pieces { runs[position] = piece }
+}
+
+// A piece may use up the whole tolerance, so this leaves room for the rounding in the check itself.
+fn TangentLine.surely_touches(self, first: Circle, second: Circle, tolerance: F64) -> Bool {
+  claim if result { @touches(first, second, tolerance) }
+
+  magnitude = max(Shape.circle(first).magnitude(), Shape.circle(second).magnitude())
+  @touches(first, second, tolerance - 4.0 * F64.epsilon() * magnitude)
 }
 
 // Returns the point of the run that's level with a center. Pulleys that touch have no run between
