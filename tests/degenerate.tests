@@ -28,15 +28,18 @@ test "a speck counts only if the objects miss a common point by more than the to
   origin = point(0, 0)
   rising = passing(origin, 0.01 * F64.pow(40, rng.float()), edit rng)
   falling = passing(origin, -0.01 * F64.pow(40, rng.float()), edit rng)
-  counts = [0.0, 1e-9, 0.1e-6, -0.9e-6, 0.9e-6, -1.2e-6, 1.2e-6].map(miss => {
+
+  // A point halfway to the third object is within the tolerance until that misses by about two.
+  misses = [0.0, 1e-9, 0.1e-6, -0.9e-6, 0.9e-6, -1.2e-6, 1.2e-6, -1.9e-6, 1.9e-6, -2.2e-6, 2.2e-6]
+  counts = misses.map(miss => {
     var same_draws = copy rng
     var targets = [rising, falling, passing(point(0, miss), 0, edit same_draws)]
     same_draws.shuffle(edit targets)
     listed(tangent_circles(triples.map(targets, target => motion.target(target)))).size
   })
 
-  expect counts[1..5].all(within => within == counts[0])
-  expect counts[5..].all(beyond => beyond > counts[0])
+  expect counts[1..9].all(within => within == counts[0])
+  expect counts[9..].all(beyond => beyond > counts[0])
 }
 
 // Returns a circle that's level at (x, y). It lies above that point if its radius is positive.
