@@ -15,6 +15,7 @@
 5. The solution nearest to my hint comes first.
 6. A belt has exactly one straight run per pulley, or names the pair that it can't join.
 7. A belt's length is that of its runs and wraps, which join up into one loop. A pulley that it only grazes adds nothing.
+8. Rounding my drawing within the tolerance never turns a point where the objects cross into a circle, unless that's within a factor of 20 of a given circle's size.
 
 ## Other rules
 - Where two circles touch, their shared line could be labeled in either direction. It's listed once, passing the first circle on its left, unless the other side was asked for.
@@ -24,7 +25,7 @@
 - A pin's wrap has no length, but its angle is the belt's turn there.
 - A lone pulley can't be joined to itself, so it fails with `cannot_join(0, 0)`.
 - A drawing's width is the greatest distance across its objects, where a line counts as its two points. Lines are parallel if they drift by no more than the tolerance over that width.
-- A circle is taken for a point if the objects cross at one within the tolerance, and for a straight line if one touches them all within it, or is parallel to a given line and touches the rest. A circle within a factor of 20 of a given one's size is never taken for either.
+- A circle is taken for a point if one lies within the tolerance of all three objects, and moving them onto it would shrink the circle to it. That circle can be large if they cross at a very shallow angle. It's taken for a straight line if one touches them all within the tolerance, or is parallel to a given line and touches the rest. A circle within a factor of 20 of a given one's size is never taken for either.
 - A solution inside or around a given circle differs from it in radius by at least the tolerance.
 - A line whose two points are within the tolerance of each other is refused.
 - If any allowed combination of sides has infinitely many solutions, so does the whole answer.

@@ -67,6 +67,7 @@ A tangent line passes each circle on the `:left` or the `:right`, as seen going 
 The tolerance is a distance in your own units, and is 1e-6 unless you give one. Objects that touch, coincide or lie in line within it are treated as doing so exactly, so one construction's results can be another's targets.
 
 - A point, a straight line and a circle that you gave don't count as tangent circles. So three points in a row have no solution, and nor do three lines through one point.
+- A point that lies within the tolerance of all three objects gets no circle, also where two of them touch or nearly touch there. This can cost a real but tiny circle. The circles (0, 0, r10) and (1, 0, r9) stay that close for 0.019 on each side of their joint, so a line at y = 0.01 loses its circle of radius 0.01. A circle within a factor of 20 of a given one's size is always kept.
 - Floats can only keep to the tolerance for numbers up to 1e14 times its size. A larger number, in the objects, the hint or a solution, fails with `tolerance_too_fine`.
 - There's one exception. Nearly parallel objects can have an enormous solution beside the ordinary ones. If it's beyond that limit, and its center is about 1,000 times the drawing's width away or more, it's left out and the others are returned, even if it's the nearest to the hint. A coarser tolerance raises the limit.
 
@@ -86,7 +87,7 @@ The proofs cover calls that return, and measure in floats. terms.stet defines th
 - Each wrap's angle is from 0 to a full turn.
 
 **Only tested:**
-- That the circle solver misses nothing, is right about `no_solution` and `infinitely_many`, and only leaves out a circle that's enormous and remote. The tests plant circles with every label, and compare with a separate model on grids full of special cases, which they also turn, move and nudge by about the tolerance. They also draw objects that nearly cross at one point or nearly touch one line.
+- That the circle solver misses nothing, is right about `no_solution` and `infinitely_many`, and only leaves out a circle that's enormous and remote. The tests plant circles with every label, and compare with a separate model on grids full of special cases, which they also turn, move and nudge by about the tolerance. They also draw objects that nearly cross or touch at one point, or nearly touch one line.
 - Judging whether a pulley is grazed, and so that no belt gains or loses a full turn. The tests compare with handbook formulas and with a rubber band, put rows of idlers against runs, thread belts backward and nudge them.
 - That the checks refuse wrong answers, and that no input makes one panic. Lines and belts are tried on near misses at scales from 1e-90 to 1e90, and out to the largest numbers that the tolerance allows.
 - Which kind of `InputError` a call fails with.

@@ -79,10 +79,11 @@ pub fn tangent_circles(
 // infinitely many.
 fn find_candidates(targets: [Target; 3], tolerance: F64) -> List<TangentCircle>? {
   radii = allowed_radii(targets, tolerance)
-  width = width_of(triples.map(targets, target => target.shape()))
+  shapes = triples.map(targets, target => target.shape())
+  (common, width) = (specks.common_points(shapes, tolerance), width_of(shapes))
   var candidates = List<TangentCircle>()
   for orientations in every_orientation(targets) {
-    match apollonius.solve(orientations, width, tolerance) {
+    match apollonius.solve(orientations, common, width, tolerance) {
       :family(ranges) => if ranges.any(range => range.overlaps(radii)) { return none }
       :isolated(roots) => for root in roots {
         candidate = labeled(root, targets, orientations)

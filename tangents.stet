@@ -11,6 +11,7 @@ import math { pi, tau }
 import ./solver/apollonius
 import ./solver/geometry { Radii, Shape, direction, distance, width_of }
 import ./solver/oriented { Oriented, SignedCircle, spacing }
+import ./solver/specks
 import ./solver/triples
 
 pub type Point = geometry.Point

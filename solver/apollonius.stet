@@ -5,7 +5,7 @@
 // recognized first, within the tolerance, and solved on their own.
 
 import ./general
-import ./geometry { Circle, Line, Radii, distance }
+import ./geometry { Circle, Line, Point, Radii, distance }
 import ./oriented { Oriented, SignedCircle, Tangency, spacing }
 import ./specks
 import ./straight
@@ -18,8 +18,9 @@ pub type Roots = isolated(List<Circle>) | family(List<Radii>)
 // Lines are `parallel` only if they also face the same way.
 type Relation = same | touching(Tangency) | parallel | unrelated
 
-// `width` is that of the drawing, across which lines are compared.
-pub fn solve(shapes: [Oriented; 3], width: F64, tolerance: F64) -> Roots {
+// `common` is the shapes' `specks.common_points`, and `width` is that of the drawing, across which
+// lines are compared.
+pub fn solve(shapes: [Oriented; 3], common: [Point], width: F64, tolerance: F64) -> Roots {
   // Each relation is at the position of the shape that isn't part of it.
   [a, b, c] = shapes
   pairs = [(b, c), (c, a), (a, b)]
@@ -40,16 +41,23 @@ pub fn solve(shapes: [Oriented; 3], width: F64, tolerance: F64) -> Roots {
   for at, each in relations {
     :touching(tangency) = each else continue
 
-    // If the other shape passes through the tangency, the root is just that point.
-    is_degenerate = shapes[at].distance_to(tangency.point) <= tolerance
-      or straight.is_line_through(tangency, pairs[at], shapes[at], tolerance)
+    // If the other shape passes where the pair touches, the root is just that point.
+    is_degenerate =
+      not common.is_empty() or straight.is_line_through(tangency, pairs[at], shapes[at], tolerance)
     roots = circles_through(tangency, shapes[at])
     return :isolated(roots.filter(root => is_ordinary(root, shapes) or not is_degenerate))
   }
 
-  :isolated(general.solve(shapes).filter(root => {
+  // Two shapes that are each within the tolerance of touching split that point into both roots.
+  is_split = not common.is_empty()
+    and pairs.any(((x, y)) => relation(x, y, width, 2.0 * tolerance) is not :unrelated)
+
+  roots = general.solve(shapes)
+  :isolated(roots.filter(root => {
     is_ordinary(root, shapes)
-      or not (specks.is_point(root, shapes, tolerance) or straight.is_line(root, shapes, tolerance))
+      or not (is_split
+        or specks.is_point(root, roots, common, tolerance)
+        or straight.is_line(root, shapes, tolerance))
   }))
 }
 

@@ -19,13 +19,6 @@ pub fn SignedCircle.point_with_normal(self, normal: Direction) -> Point {
   @center + normal * @radius
 }
 
-pub fn Oriented.distance_to(self, point: Point) -> F64 {
-  match self {
-    :circle(circle) => (distance(circle.center, point) - circle.radius.abs()).abs()
-    :line(line) => line.signed_distance(point).abs()
-  }
-}
-
 // Returns the shape's normal where a circle touches it.
 pub fn Oriented.normal_at(self, root: Circle) -> Direction {
   match self {
