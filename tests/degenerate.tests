@@ -2,7 +2,7 @@
 // true circle, which should count only if they've moved by more than the tolerance.
 
 import random { Rng }
-import tangents { Circle, Line, Point, Target, circle, line, point, tangent_circles }
+import tangents { Circle, Line, Point, TangentCircle, Target, circle, line, point, tangent_circles }
 import ../solver/triples
 import ./helpers { Motion, listed }
 
@@ -20,26 +20,47 @@ fn passing(at: Point, angle: F64, edit rng: Rng) -> Target {
   :circle(Circle { center: at + along.perpendicular() * radius, radius: radius.abs() })
 }
 
-test "a speck counts only if the objects miss a common point by more than the tolerance" (
-  seed: u64,
-  motion: Motion,
-) {
+fn expect_specks_beyond_tolerance(seed: u64, motion: Motion) {
   var rng = random.new(seed)
   origin = point(0, 0)
   rising = passing(origin, 0.01 * F64.pow(40, rng.float()), edit rng)
   falling = passing(origin, -0.01 * F64.pow(40, rng.float()), edit rng)
 
   // A point halfway to the third object is within the tolerance until that misses by about two.
-  misses = [0.0, 1e-9, 0.1e-6, -0.9e-6, 0.9e-6, -1.2e-6, 1.2e-6, -1.9e-6, 1.9e-6, -2.2e-6, 2.2e-6]
-  counts = misses.map(miss => {
+  var others = List<List<TangentCircle>>()
+  for miss in [
+    0.0, 1e-9, 0.1e-6, -0.9e-6, 0.9e-6, -1.2e-6, 1.2e-6, -1.9e-6, 1.9e-6, -2.2e-6, 2.2e-6,
+  ] {
     var same_draws = copy rng
     var targets = [rising, falling, passing(point(0, miss), 0, edit same_draws)]
     same_draws.shuffle(edit targets)
-    listed(tangent_circles(triples.map(targets, target => motion.target(target)))).size
-  })
+    solutions = listed(tangent_circles(triples.map(targets, target => motion.target(target))))
+    elsewhere = solutions.filter(each => {
+      each.contacts.any(contact => (contact.point - motion.point(origin)).length() > 2e-3)
+    })
 
-  expect counts[1..9].all(within => within == counts[0])
-  expect counts[9..].all(beyond => beyond > counts[0])
+    expect (elsewhere.size < solutions.size) == (miss.abs() > 2e-6)
+    others.push(elsewhere)
+  }
+
+  // The other solutions stay, unless one of them is itself nearly a point or a line.
+  if others.all(solutions => solutions.all(each => 1e-5 < each.circle.radius < 1e3)) {
+    expect others.all(solutions => solutions.size == others[0].size)
+  }
+}
+
+test "a speck counts only if the objects miss a common point by more than the tolerance" (
+  seed: u64,
+  motion: Motion,
+) {
+  expect_specks_beyond_tolerance(seed, motion)
+}
+
+// Fuzzing found these seeds.
+test "that also holds if the objects nearly share a second point, or a tangent" (motion: Motion) {
+  for seed in [u64(3560666409458362038), 1002134633034940721] {
+    expect_specks_beyond_tolerance(seed, motion)
+  }
 }
 
 // Returns a circle that's level at (x, y). It lies above that point if its radius is positive.

@@ -98,10 +98,12 @@ test "rounding a drawing whose objects share a point changes none of its solutio
     var targets = triples.map(curves, curve => motion.target(curve.rounded(tolerance, edit rng)))
     rng.shuffle(edit targets)
 
-    // Rounding changes a nearly straight circle's radius a lot, so this compares curvatures.
+    // Now and then a real solution is itself nearly a point or a line.
     exact = exact_radii(curves)
+    if not exact.all(radius => 1e-5 < radius < 1e4) { continue }
+
+    // Rounding changes a nearly straight circle's radius a lot, so this compares curvatures.
     solutions = found(tangent_circles(targets, tolerance: tolerance))
-    if exact.any(radius => radius > 1e4) { continue }
     expect solutions.size == exact.size
     for at, radius in exact {
       expect (1.0 / solutions[at].circle.radius).is_near(1.0 / radius, 1e-3 + 1e-3 / radius)
