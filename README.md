@@ -69,7 +69,8 @@ The tolerance is a distance in your own units, and is 1e-6 unless you give one. 
 - A point, a straight line and a circle that you gave don't count as tangent circles. So three points in a row have no solution, and nor do three lines through one point.
 - A point that lies within the tolerance of all three objects gets no circle, also where two of them touch or nearly touch there. This can cost a real but tiny circle. The circles (0, 0, r10) and (1, 0, r9) stay that close for 0.019 on each side of their joint, so a line at y = 0.01 loses its circle of radius 0.01. A circle within a factor of 20 of a given one's size is always kept.
 - Floats can only keep to the tolerance for numbers up to 1e14 times its size. A larger number, in the objects, the hint or a solution, fails with `tolerance_too_fine`.
-- There's one exception. Nearly parallel objects can have an enormous solution beside the ordinary ones. If it's beyond that limit, and its center is about 1,000 times the drawing's width away or more, it's left out and the others are returned, even if it's the nearest to the hint. A coarser tolerance raises the limit.
+- There's one exception to that. Nearly parallel objects can have an enormous solution beside the ordinary ones. If it's beyond that limit, and its center is about 1,000 times the drawing's width away or more, it's left out and the others are returned, even if it's the nearest to the hint. A coarser tolerance raises the limit.
+- Where pulleys are only a few tolerances wide or apart, or several nearly share a contact, moving one by about the tolerance may add or remove a loop.
 
 ## What's proved, checked and tested
 The proofs cover calls that return, and measure in floats. terms.stet defines their terms apart from the code, except for "grazed", the side that each `Turn` passes, and the checks below.
