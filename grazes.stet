@@ -123,10 +123,10 @@ fn TangentLine.stop_beside(self, center: Point, last_stop: Point, tolerance: F64
 // generous, since `lay_along` decides.
 fn Corner.is_slight(self, tolerance: F64) -> Bool {
   tilt = distance(@arriving.direction, @leaving.direction) / 2.0
-  shorter_run = min(@arriving.length(), @leaving.length())
+  if tilt * min(@arriving.length(), @leaving.length()) > 4.0 * tolerance { return false }
 
   // Where there's hardly a run, it tilts by one pulley rolling around the other.
   center = @pulley.circle.center
   nearest = min(distance(center, @previous.circle.center), distance(center, @next.circle.center))
-  tilt * max(shorter_run, tilt * nearest / 2.0) <= 4.0 * tolerance
+  tilt * (tilt * nearest / 2.0) <= 4.0 * tolerance
 }
