@@ -11,8 +11,9 @@ pub table Turn     | side: Hand {
 pub data Pulley { circle: Circle, turn: Turn }
 
 // `wraps[i]` lies on pulley i, and `runs[i]` leads from there to the next. The last run leads back
-// to the first pulley.
-pub data Belt { runs: List<TangentLine>, wraps: List<Wrap> }
+// to the first pulley. The pulleys and the tolerance are those that it was threaded with.
+pub data Belt { runs: List<TangentLine>, wraps: List<Wrap>, pulleys: List<Pulley>, tolerance: F64 }
+  where runs.size == pulleys.size and wraps.size == pulleys.size
 
 // Returns the length of the runs and wraps. Where two runs overlap, that's counted once.
 pub fn Belt.length(self) -> F64 {
@@ -39,8 +40,8 @@ pub BeltError is Shown {
   }
 }
 
-// Threads a closed belt around the pulleys in order. A run isn't checked against other runs or
-// pulleys, so the belt may cross them.
+// Threads a closed belt around the pulleys in order. It may cross itself or pass through a pulley,
+// so ask for its `collisions` before you trust its length.
 pub fn thread_belt(pulleys: [Pulley], tolerance: F64 = default_tolerance) -> Belt
     fails InputError | BeltError {
   spec is_valid = is_valid_tolerance(tolerance)
@@ -96,6 +97,7 @@ pub fn thread_belt(pulleys: [Pulley], tolerance: F64 = default_tolerance) -> Bel
   if pulleys.is_empty() { fail BeltError.no_pulleys }
 
   var runs = List<TangentLine>()
+  runs.reserve(pulleys.size)
   for at in 0..pulleys.size {
     invariant every i in 0..at { can_join_next(pulleys, i, tolerance) }
 
@@ -108,7 +110,7 @@ pub fn thread_belt(pulleys: [Pulley], tolerance: F64 = default_tolerance) -> Bel
   straighten(pulleys, edit runs, tolerance)
   wraps = wraps_between(pulleys, runs, tolerance)
   if not wraps.all(wrap => 0.0 <= wrap.angle <= tau) { panic("a wrap's angle is out of range") }
-  Belt { runs, wraps }
+  Belt { runs, wraps, pulleys, tolerance }
 }
 
 spec fn TangentLine.joins(self, first: Pulley, second: Pulley, tolerance: F64) -> Bool {

@@ -5,11 +5,11 @@
 
 pub module
 
-part input, answer, targets, circles, lines, belts, grazes, wraps, terms
+part input, answer, targets, circles, lines, belts, grazes, wraps, collisions, terms
 
 import math { pi, tau }
 import ./solver/apollonius
-import ./solver/geometry { Radii, Shape, direction, distance, width_of }
+import ./solver/geometry { Radii, Shape, direction, distance, distance_to_segment, width_of }
 import ./solver/oriented { Oriented, SignedCircle, spacing }
 import ./solver/specks
 import ./solver/triples

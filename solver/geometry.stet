@@ -19,6 +19,14 @@ pub fn direction(from: Point, to: Point) -> Direction { (to - from) / distance(f
 
 pub fn midpoint(a: Point, b: Point) -> Point { (a + b) / 2.0 }
 
+// Returns the distance to the nearest point between two ends, which may be the same.
+pub fn distance_to_segment(point: Point, from: Point, to: Point) -> F64 {
+  (along, offset) = (to - from, point - from)
+  if along.dot(offset) <= 0.0 { return distance(from, point) }
+  if along.dot(point - to) >= 0.0 { return distance(to, point) }
+  along.cross(offset).abs() / along.length()
+}
+
 pub fn Line.reversed(self) -> Line { Line { from: @to, to: @from } }
 
 // Returns the direction that's square to the line, and points to its left.
