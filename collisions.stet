@@ -4,13 +4,17 @@ part of tangents
 
 // The numbers are positions, counting from 0. Run i leaves pulley i. Two pulleys or two runs have
 // the lower position first, and `run_cuts_pulley` has the run and then the pulley.
-pub type Collision = pulleys_overlap(Size, Size) | run_cuts_pulley(Size, Size)
+pub type Collision =
+  | pulleys_overlap(Size, Size)
+  | run_cuts_pulley(Size, Size)
+  | runs_cross(Size, Size)
 
 pub Collision is Shown {
   fn text(self) -> Text {
     match self {
       :pulleys_overlap(first, second) => "pulleys {first} and {second} overlap"
       :run_cuts_pulley(run, pulley) => "run {run} cuts pulley {pulley}"
+      :runs_cross(first, second) => "runs {first} and {second} cross"
     }
   }
 }
@@ -31,6 +35,7 @@ pub fn Belt.collisions(self) -> List<Collision> {
     }
   }
 
+  for (first, second) in @crossings() { collisions.push(:runs_cross(first, second)) }
   collisions
 }
 

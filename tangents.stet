@@ -5,8 +5,9 @@
 
 pub module
 
-part input, answer, targets, circles, lines, belts, grazes, wraps, collisions, terms
+part input, answer, targets, circles, lines, belts, grazes, wraps, collisions, crossings, terms
 
+import bitset { BitSet }
 import math { pi, tau }
 import ./solver/apollonius
 import ./solver/geometry { Radii, Shape, direction, distance, distance_to_segment, width_of }

@@ -10,6 +10,7 @@ fn Motion.collisions(self, pulleys: [Pulley]) -> List<Collision> {
 
 expect "{Collision.pulleys_overlap(0, 1)}" == "pulleys 0 and 1 overlap"
 expect "{Collision.run_cuts_pulley(2, 1)}" == "run 2 cuts pulley 1"
+expect "{Collision.runs_cross(0, 2)}" == "runs 0 and 2 cross"
 
 test "pulleys overlap if they reach into each other by more than the tolerance" (motion: Motion) {
   for x in [15.0, 20.0 - 1.1e-6] {
@@ -72,4 +73,87 @@ test "a pulley that's listed twice overlaps itself where its wraps share an arc"
       }
     }
   }
+}
+
+test "an idler that the belt doesn't reach has a crossing, however slight the miss" (
+  motion: Motion,
+) {
+  for y in [15.0000011, 15.000002, 15.001, 40.0] {
+    expect motion.collisions([a, counterclockwise(50, y, 5), z]) == [:runs_cross(0, 1)]
+    expect motion.collisions([a, counterclockwise(50, y - 5.0, 0), z]) == [:runs_cross(0, 1)]
+  }
+
+  for y in [15.000002, 15.001] {
+    expect thread_belt([a, counterclockwise(50, y, 5), z]).length().round_to(2) == 294.25
+  }
+}
+
+test "an idler that's pushed through the return run has a cut and two crossings" (motion: Motion) {
+  expect motion.collisions([a, counterclockwise(50, -6, 5), z])
+    == [:run_cuts_pulley(2, 1), :runs_cross(0, 2), :runs_cross(1, 2)]
+}
+
+test "pulleys that are listed the wrong way around have every run cross" (motion: Motion) {
+  top = clockwise(50, 80, 10)
+  expect motion.collisions([a, top, z]) == []
+  expect thread_belt([a, top, z]).length().round_to(2) == 351.51
+  expect motion.collisions([a, z, top]) == [:runs_cross(0, 1), :runs_cross(0, 2), :runs_cross(1, 2)]
+}
+
+test "a crossed belt has one crossing, even if its pulleys touch" (motion: Motion) {
+  for x in [100.0, 20.000002, 20.0, 20.0 - 0.9e-6] {
+    expect motion.collisions([a, counterclockwise(x, 0, 10)]) == [:runs_cross(0, 1)]
+  }
+}
+
+test "a crossing where one run ends and the next begins is named once" (motion: Motion) {
+  (ball, pin) = (counterclockwise(53, 4, 5), clockwise(50, 0, 0))
+  crossed = [clockwise(0, 0, 30), pin, counterclockwise(100, 0, 30)]
+  expect motion.collisions(crossed) == [:runs_cross(0, 2)]
+  expect motion.collisions(crossed[..] + [pin]) == [:runs_cross(0, 2)]
+
+  // An idler that's grazed just there is in the other run's way.
+  expect motion.collisions([crossed[0], ball, crossed[2]])
+    == [:run_cuts_pulley(2, 1), :runs_cross(0, 2)]
+}
+
+test "a pin that reaches through a run by no more than the tolerance only touches it" (
+  motion: Motion,
+) {
+  for y in [-10.0, -10.0 - 0.9e-6] {
+    expect motion.collisions([a, counterclockwise(50, y, 0), z]) == []
+  }
+
+  expect motion.collisions([a, counterclockwise(50, -10.0 - 1.1e-6, 0), z])
+    == [:runs_cross(0, 2), :runs_cross(1, 2)]
+}
+
+test "runs that lie along each other cross only if the belt leaves on the other side" (
+  motion: Motion,
+) {
+  // Run 1 lies along run 3, which is the return run.
+  pressing = [a, counterclockwise(30, -5, 5), counterclockwise(70, -5, 5), z]
+  expect motion.collisions(pressing) == []
+
+  // Here it comes in from above and leaves below, and the return run is run 4.
+  through = [
+    a,
+    pressing[1],
+    clockwise(70, -15, 5),
+    counterclockwise(100, -40, 5),
+    counterclockwise(130, -20, 10),
+  ]
+  expect motion.collisions(through) == [:runs_cross(1, 4)]
+}
+
+test "a belt that doubles back at a pin lies along itself" (motion: Motion) {
+  for far in [clockwise(100, 0, 0), counterclockwise(100, 0, 0)] {
+    expect motion.collisions([clockwise(0, 0, 0), far]) == []
+  }
+}
+
+test "a belt that makes the same lap twice collides" (motion: Motion) {
+  expect motion.collisions([a, z, a, z]) == [:pulleys_overlap(0, 2), :pulleys_overlap(1, 3)]
+  lap: List<Pulley> = [clockwise(0, 0, 0), clockwise(0, 3, 0), clockwise(4, 0, 0)]
+  expect motion.collisions(lap + lap) == [:runs_cross(0, 2)]
 }
