@@ -86,10 +86,12 @@ fn Belt.joints_of(self, at: Size) -> List<Joint> {
   ]
 }
 
-// Whether the belt goes back along itself, for the whole of its shorter run that has any length.
+// Whether the belt goes back along itself, for the whole of its shorter run that has any length. A
+// pin with no runs has only its neighbors to go by.
 fn Corner.is_fold(self, tolerance: F64) -> Bool {
   (a, b) = (@arriving.length(), @leaving.length())
-  reach = if min(a, b) > tolerance { min(a, b) } else { max(a, b) }
+  reach = [min(a, b), max(a, b)].first_where(length => length > tolerance)
+    else max(@previous.circle.radius, @next.circle.radius)
   (before, after) = (@arriving.direction, @leaving.direction)
   before.dot(after) < 0.0 and before.cross(after).abs() * reach <= tolerance
 }

@@ -4,11 +4,7 @@
 import math { pi, tau }
 import random { Rng }
 import tangents { Circle, Pulley, TangentLine, Turn, circle, point, thread_belt }
-import ./helpers { Motion, clockwise, counterclockwise, grid_pulleys, moved }
-
-fn opposite(turn: Turn) -> Turn {
-  if turn == :clockwise { :counterclockwise } else { :clockwise }
-}
+import ./helpers { Motion, clockwise, counterclockwise, grid_pulleys, moved, opposite }
 
 test "two pulleys match the handbook's formula, from far apart down to touching" (motion: Motion) {
   for (large, small) in [(3.0, 0.0), (3.0, 1.0), (2.0, 2.0), (50.0, 0.01)] {
@@ -132,6 +128,7 @@ test "a row of idlers along a run doesn't change the belt, whatever their sizes 
     with_idlers = thread_belt(pulleys) catch :cannot_join(2.., 3..) { continue }
     threaded += 1
     expect with_idlers.length().is_near(belt.length(), 1e-6)
+    expect not with_idlers.collisions().any(each => each is :runs_cross(_, _))
   }
 
   expect threaded >= 80
@@ -149,7 +146,9 @@ test "a roller that nips the belt just beyond either end of a run doesn't change
   beyond = (1e-6 * (large + small)).sqrt() * rng.float()
   x = if rng.chance(0.5) { -beyond } else { 5000.0 + beyond }
   pulleys.insert(1, counterclockwise(x, large + small + 0.9e-6 * (rng.float() - 0.5), small))
-  expect thread_belt(moved(pulleys, motion)).length().is_near(10_000.0 + large * tau, 1e-6)
+  belt = thread_belt(moved(pulleys, motion))
+  expect belt.length().is_near(10_000.0 + large * tau, 1e-6)
+  expect belt.collisions() == []
 }
 
 test "a belt has the same wraps when it's threaded backward, from another pulley" (

@@ -152,6 +152,15 @@ test "a belt that doubles back at a pin lies along itself" (motion: Motion) {
   }
 }
 
+test "a pin with no runs has a crossing only if it has a loop" (motion: Motion) {
+  for pin in [clockwise(10, 0, 0), counterclockwise(10, 0, 0)] {
+    expect motion.collisions([a, pin, clockwise(20, 0, 10)]) == []
+  }
+
+  expect motion.collisions([a, clockwise(0, 10, 0), clockwise(10, 10, 10)])
+    == [:pulleys_overlap(0, 2), :runs_cross(0, 1)]
+}
+
 test "a belt that makes the same lap twice collides" (motion: Motion) {
   expect motion.collisions([a, z, a, z]) == [:pulleys_overlap(0, 2), :pulleys_overlap(1, 3)]
   lap: List<Pulley> = [clockwise(0, 0, 0), clockwise(0, 3, 0), clockwise(4, 0, 0)]

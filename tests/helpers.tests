@@ -1,5 +1,5 @@
 import random { Rng }
-import tangents { Answer, Circle, Line, Point, Pulley, TangentCircle, Target, circle, point }
+import tangents { Answer, Circle, Line, Point, Pulley, TangentCircle, Target, Turn, circle, point }
 
 pub fn found<Solution: Owned>(take answer: Answer<Solution>) -> List<Solution> {
   match take answer {
@@ -66,6 +66,10 @@ pub fn clockwise(x: F64, y: F64, radius: F64) -> Pulley {
 
 pub fn counterclockwise(x: F64, y: F64, radius: F64) -> Pulley {
   Pulley { circle: circle(x, y, radius), turn: :counterclockwise }
+}
+
+pub fn opposite(turn: Turn) -> Turn {
+  if turn == :clockwise { :counterclockwise } else { :clockwise }
 }
 
 pub fn moved(pulleys: [Pulley], motion: Motion) -> List<Pulley> {

@@ -162,6 +162,7 @@ test "a belt that's well within the tolerance of a special case has that case's 
 
     belt = thread_belt(pulleys, frame.tolerance)
     for at, wrap in belt.wraps { expect wrap.angle.is_near(expected.wraps[at].angle, 1e-3) }
+    expect belt.collisions() == expected.collisions()
   }
 }
 
