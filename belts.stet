@@ -57,6 +57,10 @@ pub fn thread_belt(pulleys: [Pulley], tolerance: F64 = default_tolerance) -> Bel
   }
 
   claim if succeeds {
+    identical(result.pulleys[..], pulleys) and identical(result.tolerance, tolerance)
+  }
+
+  claim if succeeds {
     every at, run in result.runs {
       run.joins(pulleys[at], pulleys[(at + 1) % pulleys.size], tolerance)
     }

@@ -22,25 +22,82 @@ pub Collision is Shown {
 // Returns the belt's collisions, at the tolerance that it was threaded with. They're in order of
 // kind, and then of position. Every pair of its parts is compared.
 pub fn Belt.collisions(self) -> List<Collision> {
-  var collisions = List<Collision>()
-  for first in 0..@pulleys.size {
-    for second in first + 1..@pulleys.size {
-      if @has_overlap(first, second) { collisions.push(:pulleys_overlap(first, second)) }
+  // They're in order, and none is listed twice.
+  claim every at, later in result {
+    every earlier in result[..at] { earlier.comes_before(later) }
+  }
+
+  claim every each in result {
+    match each {
+      :pulleys_overlap(first, second) =>
+        first < second < @pulleys.size and @has_overlap(first, second)
+      :run_cuts_pulley(run, pulley) =>
+        run < @runs.size and pulley < @pulleys.size and @has_cut(run, pulley)
+      :runs_cross(_, _) => true
     }
   }
 
-  for run in 0..@runs.size {
-    for pulley in 0..@pulleys.size {
-      if @has_cut(run, pulley) { collisions.push(:run_cuts_pulley(run, pulley)) }
+  claim every first in 0..@pulleys.size {
+    every second in first + 1..@pulleys.size {
+      if @has_overlap(first, second) { result.has(:pulleys_overlap(first, second)) }
     }
   }
 
-  for (first, second) in @crossings() { collisions.push(:runs_cross(first, second)) }
-  collisions
+  claim every run in 0..@runs.size {
+    every pulley in 0..@pulleys.size {
+      if @has_cut(run, pulley) { result.has(:run_cuts_pulley(run, pulley)) }
+    }
+  }
+
+  overlaps =
+    pairs_where(@pulleys.size, (first, second) => first < second and @has_overlap(first, second))
+  cuts = pairs_where(@pulleys.size, (run, pulley) => @has_cut(run, pulley))
+  overlaps.map(pair => Collision.pulleys_overlap(pair.0, pair.1))
+    + cuts.map(pair => Collision.run_cuts_pulley(pair.0, pair.1))
+    + @crossings().map(pair => Collision.runs_cross(pair.0, pair.1))
+}
+
+spec fn is_rising(pairs: [(Size, Size)]) -> Bool {
+  every at, later in pairs {
+    every earlier in pairs[..at] { earlier < later }
+  }
+}
+
+// Returns the pairs of positions below a count that pass a test, in order.
+fn pairs_where(count: Size, passes: pure fn(Size, Size) -> Bool) -> List<(Size, Size)> {
+  claim is_rising(result)
+  claim every (first, second) in result {
+    first < count and second < count and passes(first, second)
+  }
+
+  claim every first in 0..count {
+    every second in 0..count {
+      if passes(first, second) { result.has((first, second)) }
+    }
+  }
+
+  var pairs = List<(Size, Size)>()
+  for first in 0..count {
+    invariant every pair in pairs { pair.0 < first }
+
+    for second in 0..count {
+      invariant every pair in pairs { pair < (first, second) }
+      invariant every done in 0..second {
+        if passes(first, done) { pairs.has((first, done)) }
+      }
+
+      if passes(first, second) { pairs.push((first, second)) }
+    }
+  }
+
+  pairs
 }
 
 fn Belt.has_overlap(self, first: Size, second: Size) -> Bool {
   require first < @pulleys.size, second < @pulleys.size
+
+  claim is_same_circle(@pulleys[first].circle, @pulleys[second].circle, @tolerance)
+    or result == (reach_into(@pulleys[first].circle, @pulleys[second].circle) > @tolerance)
 
   (a, b) = (@pulleys[first].circle, @pulleys[second].circle)
   between = distance(a.center, b.center)

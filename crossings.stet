@@ -19,6 +19,8 @@ type Meeting { pairs: List<(Size, Size)>, winding: F64 = 0.0, play: F64 = 0.0 }
 
 // Returns the pairs of runs that cross, in order.
 fn Belt.crossings(self) -> List<(Size, Size)> {
+  claim is_rising(result)
+
   path = @path()
   var followed = List.filled(path.size, BitSet()), crossings = List<(Size, Size)>()
   for first, a in path {

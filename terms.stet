@@ -155,3 +155,23 @@ spec fn Corner.has_wrap(self, wrap: Wrap, tolerance: F64) -> Bool {
 spec fn Wrap.share_of_belt(self) -> F64 {
   @length - (if @angle == 0.0 { how_far(@from, @to) } else { 0.0 })
 }
+
+spec fn is_same_circle(a: Circle, b: Circle, tolerance: F64) -> Bool {
+  how_far(a.center, b.center) <= tolerance and (a.radius - b.radius).abs() <= tolerance
+}
+
+// How far two circles would have to be moved apart for them to only touch.
+spec fn reach_into(a: Circle, b: Circle) -> F64 {
+  a.radius + b.radius - how_far(a.center, b.center)
+}
+
+// A collision's kind and its two positions, which is what a list of them is ordered by.
+spec fn Collision.place(self) -> (Int, Int, Int) {
+  match self {
+    :pulleys_overlap(first, second) => (1, first, second)
+    :run_cuts_pulley(run, pulley) => (2, run, pulley)
+    :runs_cross(first, second) => (3, first, second)
+  }
+}
+
+spec fn Collision.comes_before(self, other: Collision) -> Bool { @place() < other.place() }
