@@ -22,6 +22,7 @@
 - A belt goes all the way around a pulley that has no run on either side and no bend, unless a larger neighbor turns the same way.
 - A belt is never left with no turn at all. If counting its grazes as 0 would do that, each bend is taken as it is.
 - Runs that lie along each other do cross if the belt comes in on one side of itself and leaves on the other. A crossing that's on several runs is named once, by the first pair.
+- A run is measured against each listing of a pulley. So if one listing is both moved and enlarged by nearly the tolerance, the other's runs can cut it.
 - A crossed belt on two pulleys that touch crosses itself there, although its runs have no length.
 - Where a belt doubles back along itself at a pin, it may come back on either side, whichever way the pin turns.
 - A pin's wrap has no length, but its angle is the belt's turn there.

@@ -31,6 +31,11 @@ fn main() {
     Pulley { circle: circle(100, 0, 15), turn: :clockwise },
   ])
 
+  // A belt that can't be built is still threaded, so check it before trusting its length.
+  collisions = belt.collisions()
+  for collision in collisions { Console.print("warning: {collision}") }
+  if collisions.is_empty() { Console.print("the belt lies flat") }
+
   degrees = belt.wraps.map(wrap => wrap.angle.to_degrees().round())
   Console.print("belt {belt.length().to_fixed(2)}, wraps {degrees}")
 }
@@ -39,6 +44,7 @@ fn main() {
 radius 2.00, [left, right, outside]
 radius 26.00, [left, right, outside]
 plank 7.55
+the belt lies flat
 belt 345.44, wraps [207, 23, 176]
 ```
 That's examples/basic.stet. For a picture of six constructions, run `stet build examples/gallery.stet -o tmp/gallery && tmp/gallery > tmp/gallery.svg`.
@@ -48,7 +54,8 @@ That's examples/basic.stet. For a picture of six constructions, run `stet build 
 |-|-|
 | `tangent_circles(targets, hint, tolerance)` | An `Answer` of up to eight solutions, each with its `circle` and three `contacts`, which have a `point` and a `side`. |
 | `tangent_lines(first, second, first_side, second_side, hint, tolerance)` | An `Answer` of up to four lines, each with its contact points `from` and `to`, its `direction` and its `sides`. |
-| `thread_belt(pulleys, tolerance)` | A `Belt` with its `runs`, `wraps` and `length()`. It fails with `cannot_join(i, j)` if no run can join two neighbors. It doesn't look for collisions, so a run may cross another run or a third pulley. Where a roller nips the belt at the end of a wrap, two runs may overlap by its `wrap.overlap()`, which the length counts once. |
+| `thread_belt(pulleys, tolerance)` | A `Belt` with its `runs`, `wraps` and `length()`, and the `pulleys` and `tolerance` that you gave. It fails with `cannot_join(i, j)` if no run can join two neighbors. It doesn't refuse a belt that collides. Where a roller nips the belt at the end of a wrap, two runs may overlap by its `wrap.overlap()`, which the length counts once. |
+| `belt.collisions()` | A list of each `Collision` that keeps the belt from being laid flat, at the tolerance that it was threaded with. |
 
 The sides, hint and tolerance are optional. An `Answer` is `no_solution`, `infinitely_many` or `found(list)`. The solution whose outline is nearest to the hint is first, and without a hint the smallest is. A radius may be 0, for a pin or the tangents from a point. Bad input fails with an `InputError`.
 
@@ -63,11 +70,26 @@ A side always says where the solution lies. The y axis points up, so on a screen
 
 A tangent line passes each circle on the `:left` or the `:right`, as seen going from the first to the second.
 
+## Collisions
+Positions count from 0, and run i leaves pulley i. Each collision prints as a text to show a person.
+
+| Collision | Its text | What it means |
+|-|-|-|
+| `:pulleys_overlap(i, j)` | pulleys 0 and 1 overlap | They reach into each other by more than the tolerance. A pulley that's listed twice only overlaps itself if its wraps share more than the tolerance of arc. |
+| `:run_cuts_pulley(run, pulley)` | run 2 cuts pulley 1 | Some point of the run is inside the pulley by more than the tolerance. |
+| `:runs_cross(i, j)` | runs 0 and 2 cross | The belt passes from one side of itself to the other, as a crossed belt does. Runs that only touch or lie along each other, within the tolerance, don't cross. |
+
+Each is listed once, in that order of kinds and then by position. Two pulleys or two runs have the lower position first.
+
+A pulley that's only grazed or nipped adds no crossing. An idler that the belt doesn't reach, or a roller that presses on a wrap, gets a loop of nearly a full turn and at least one collision, however slight the miss. **Leave such a roller out of the list,** since it doesn't change the belt's path.
+
+Checking 1,000 pulleys takes about 25 ms, or up to a third of a second if they nearly all collide. Time and memory grow with the square of their number.
+
 ## Tolerance
 The tolerance is a distance in your own units, and is 1e-6 unless you give one. Objects that touch, coincide or lie in line within it are treated as doing so exactly, so one construction's results can be another's targets.
 
 - A point, a straight line and a circle that you gave don't count as tangent circles. So three points in a row have no solution, and nor do three lines through one point.
-- A point that lies within the tolerance of all three objects gets no circle, also where two of them touch or nearly touch there. This can cost a real but tiny circle. The circles (0, 0, r10) and (1, 0, r9) stay that close for 0.019 on each side of their joint, so a line at y = 0.01 loses its circle of radius 0.01. A circle within a factor of 20 of a given one's size is always kept.
+- A point that lies within the tolerance of all three objects gets no circle, also where two of them touch or nearly touch there. This can cost a real but tiny circle. The circles (0, 0, r10) and (1, 0, r9) stay that close for 0.019 on each side of their joint, so a line at y = 0.01 loses its circle of radius 0.01. A circle within a factor of 20 of a given one's size is never taken for a point.
 - Floats can only keep to the tolerance for numbers up to 1e14 times its size. A larger number, in the objects, the hint or a solution, fails with `tolerance_too_fine`.
 - There's one exception to that. Nearly parallel objects can have an enormous solution beside the ordinary ones. If it's beyond that limit, and its center is about 1,000 times the drawing's width away or more, it's left out and the others are returned, even if it's the nearest to the hint. A coarser tolerance raises the limit.
 - Where pulleys are only a few tolerances wide or apart, or several nearly share a contact, moving one by about the tolerance may add or remove a loop.
@@ -82,6 +104,7 @@ The proofs cover calls that return, and measure in floats. terms.stet defines th
 - **Circles.** Every circle that the solver finds, and that floats can place, is in the list or has a duplicate there, and none is nearer to the hint than the first. `no_solution` and `infinitely_many` are the solver's own verdicts. The proof stops there, and the solver is only tested.
 - **Belts.** Good pulleys are threaded exactly when their centers and radii leave room for one run between each pair of neighbors. Otherwise `cannot_join` names the first pair that has none. A belt has one run and one wrap per pulley, each of which ends where the next begins.
 - **Lengths.** A belt's length is the sum of its runs and wraps, less their overlaps, and a wrap's is its angle times its radius. That angle is the belt's change of heading in the pulley's direction. It's only rounded, to 0 or a full turn, where the two runs are in line within the tolerance or the belt hardly bends at a pulley that's judged to be grazed. It's never rounded to a full turn if either run has any length.
+- **Collisions.** A belt keeps the pulleys and the tolerance that you gave. Its collisions are in order, and none is listed twice. Two different pulleys are listed exactly when they overlap by more than the tolerance. Every run is tried against every pulley, and each cut that's found is listed. Measuring a cut or a shared arc, and finding crossings, are only tested.
 
 **Checked on every call,** and it's proved that no answer skips the check. A wrong answer would be a panic.
 - Each circle, line and run touches each of its objects within the tolerance, at its contact point and on the side that its label states. That's also the side that you asked for.
@@ -90,6 +113,7 @@ The proofs cover calls that return, and measure in floats. terms.stet defines th
 **Only tested:**
 - That the circle solver misses nothing, is right about `no_solution` and `infinitely_many`, and only leaves out a circle that's enormous and remote. The tests plant circles with every label, and compare with a separate model on grids full of special cases, which they also turn, move and nudge by about the tolerance. They also draw objects that nearly cross or touch at one point, or nearly touch one line.
 - Judging whether a pulley is grazed, and so that no belt gains or loses a full turn. The tests compare with handbook formulas and with a rubber band, put rows of idlers against runs, thread belts backward and nudge them.
+- That a belt has no collisions exactly when it can be laid flat. The tests compare with a plain model, search for a way to part the strands of belts on a grid, turn, move and nudge those, and put idlers and rollers at every slight miss.
 - That the checks refuse wrong answers, and that no input makes one panic. Lines and belts are tried on near misses at scales from 1e-90 to 1e90, and out to the largest numbers that the tolerance allows.
 - Which kind of `InputError` a call fails with.
 - That there are at most eight circles, and that a line's `direction` has length 1.

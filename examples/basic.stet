@@ -26,6 +26,11 @@ fn main() {
     Pulley { circle: circle(100, 0, 15), turn: :clockwise },
   ])
 
+  // A belt that can't be built is still threaded, so check it before trusting its length.
+  collisions = belt.collisions()
+  for collision in collisions { Console.print("warning: {collision}") }
+  if collisions.is_empty() { Console.print("the belt lies flat") }
+
   degrees = belt.wraps.map(wrap => wrap.angle.to_degrees().round())
   Console.print("belt {belt.length().to_fixed(2)}, wraps {degrees}")
 }

@@ -8,6 +8,7 @@ test "it prints what README.md says" {
     "radius 2.00, [left, right, outside]",
     "radius 26.00, [left, right, outside]",
     "plank 7.55",
+    "the belt lies flat",
     "belt 345.44, wraps [207, 23, 176]",
   ]
 }
