@@ -83,7 +83,7 @@ Each is listed once, in that order of kinds and then by position. Two pulleys or
 
 A pulley that's only grazed or nipped adds no crossing. An idler that the belt doesn't reach, or a roller that presses on a wrap, gets a loop of nearly a full turn and at least one collision, however slight the miss. **Leave such a roller out of the list,** since it doesn't change the belt's path.
 
-Checking 1,000 pulleys takes about 25 ms, or up to a third of a second if they nearly all collide. Time and memory grow with the square of their number.
+Checking 1,000 pulleys takes about 25 ms, or up to half a second if they nearly all collide. Time and memory grow with the square of their number.
 
 ## Tolerance
 The tolerance is a distance in your own units, and is 1e-6 unless you give one. Objects that touch, coincide or lie in line within it are treated as doing so exactly, so one construction's results can be another's targets.
