@@ -1,20 +1,24 @@
 # Notes
 
 ## Open questions
-- Does a belt cross itself where it goes the wrong way around a pin? Its loop has no size, so the drawing looks flat. Here it does cross, as it would on the smallest pulley, since an idler that the belt doesn't reach always gives a collision.
+- Are there infinitely many placements on a stretch that keeps within the tolerance of the length only because it's short, as where an arm barely brings an idler to the belt? Here that's one placement, unless the stretch is over a tenth of the distance to the pulley's nearest neighbor. The drawings that keep the length exactly need no such size.
+- An arm that pivots on the only other pulley, and is 0.9 tolerances too long, makes the belt 1.8 tolerances too long. Does that count as a drawing within the tolerance? Here it has no solution, since rule 14 comes first.
 
 ## Rules that must always hold
 1. Every solution touches each object that I gave within the tolerance, at its contact point and on the side that its label states.
 2. If I ask for a side, I get only solutions on that side.
 3. No solution is missing, and none is listed twice. README.md gives the two exceptions: an enormous, remote circle, and a tiny one at a point that the objects share.
 4. "No solution" and "infinitely many" are never mistaken for each other or for a list, even if my drawing has been turned or moved and its numbers rounded.
-5. Of the solutions that are returned, the one whose outline is nearest to my hint comes first.
+5. Of the solutions that are returned, the one whose outline is nearest to my hint comes first. For placements it's the center, and in a tie the least travel.
 6. A belt has exactly one straight run per pulley, or names the pair that it can't join.
 7. A belt's length is that of its runs and wraps, which join up into one loop. A pulley that it only grazes adds nothing.
 8. Rounding my drawing within the tolerance never turns a point where the objects cross into a circle, unless that's within a factor of 20 of a given circle's size.
 9. If a belt has no collisions, I can lay it flat as drawn: it passes through no pulley, and never crosses itself.
 10. A belt that I can lay flat has no collisions, however the drawing is turned or moved.
 11. An idler that the belt doesn't reach, or a roller that presses on a wrap, keeps its loop and gives at least one collision, however slight the miss. A pulley that's only grazed or nipped adds no crossing.
+12. Every placement is on my track, and has no collisions unless I allowed them. A fitted one has my length, within the tolerance.
+13. No placement is missing or listed twice, however short the allowed stretch, and however the drawing is turned or moved.
+14. Both ends of the take-up range can be fitted, and no length more than the tolerance outside it can.
 
 ## Other rules
 - Where two circles touch, their shared line could be labeled in either direction. It's listed once, passing the first circle on its left, unless the other side was asked for.
@@ -24,6 +28,7 @@
 - Runs that lie along each other do cross if the belt comes in on one side of itself and leaves on the other. A crossing that's on several runs is named once, by the first pair.
 - A run is measured against each listing of a pulley. So if one listing is both moved and enlarged by nearly the tolerance, the other's runs can cut it.
 - A crossed belt on two pulleys that touch crosses itself there, although its runs have no length.
+- A belt that goes the wrong way around a pin crosses itself, although its loop has no size.
 - Where a belt doubles back along itself at a pin, it may come back on either side, whichever way the pin turns.
 - A pin's wrap has no length, but its angle is the belt's turn there.
 - A lone pulley can't be joined to itself, so it fails with `cannot_join(0, 0)`.
@@ -33,3 +38,9 @@
 - A line whose two points are within the tolerance of each other is refused.
 - If any allowed combination of sides has infinitely many solutions, so does the whole answer.
 - A solution is `outside` a circle of radius 0, unless `around` was asked for. Any larger circle, however small, has its own solutions outside and around it, which are merged only if they're within the tolerance.
+- For as long as the belt stays within the tolerance of the wanted length, that's one placement. It's at a turning point if there is one, or else where the length is exact, or else at the stretch's end. On an arm that sweeps a full turn, that holds across its start too.
+- Where the length jumps, one allowed stretch ends and another begins, so the length on either side can be fitted.
+- Two placements tie if their distances from the hint are within the tolerance.
+- A pulley that's hemmed in to four tolerances of travel has one placement there, and never infinitely many.
+- Each listing of the pulley that moves is put at the placement's center, and keeps its own radius and turn.
+- An arm is too large for the tolerance if any of its full circle is. A take-up range is refused if its longest belt is too large to be fitted.
