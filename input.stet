@@ -60,4 +60,6 @@ fn check_shape(shape: Shape, at: Size, tolerance: F64) fails InputError {
 
 // Whether floats are fine enough to put a shape within the tolerance of where it belongs. They have
 // almost 16 digits, and the last two are left for rounding.
-fn can_place(shape: Shape, tolerance: F64) -> Bool { shape.magnitude() <= tolerance * 1e14 }
+fn can_place(shape: Shape, tolerance: F64) -> Bool { can_measure(shape.magnitude(), tolerance) }
+
+fn can_measure(size: F64, tolerance: F64) -> Bool { size <= tolerance * 1e14 }

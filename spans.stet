@@ -1,0 +1,90 @@
+// Finds the allowed stretches of a track. The belt is threaded at each mark, and wherever two
+// neighboring belts differ, the travel between them is halved until the change is found.
+
+part of tangents
+
+// An allowed stretch, along which the belt's length doesn't jump. Its stops are its two ends and
+// its turning points, in order, so the length only rises or only falls from one to the next.
+type Span { stops: List<Stop> } where stops.size >= 2
+
+type Stop { travel: F64, length: F64, kind: StopKind }
+type StopKind = turning_point | end
+
+type Sample { travel: F64, belt: Belt?, obstacles: List<Collision> }
+
+// This is enough to find several changes between two marks. There's a limit because a track can
+// keep just the tolerance from two things at once, and then rounding makes changes without end.
+const halvings_per_mark = 256
+
+fn Drive.spans(self) -> List<Span> {
+  turns = tethers.turning_points(@tethers(), @track, @tolerance)
+  marks = marks_between(0.0, @track.full_travel(), @marks() + turns)
+
+  var spans = List<Span>(), last = @sample(0.0)
+  record(last, edit spans, is_new: true, turns)
+  for mark in marks[1..] {
+    // Things only touch at a mark, so a collision may only show between two of them.
+    var ahead: List<Sample> = [@sample(mark), @sample((last.travel + mark) / 2.0)], halvings = 0
+    while ahead.pop() is some(next) {
+      if halvings < halvings_per_mark
+          and not last.is_like(next)
+          and tethers.halfway(last.travel, next.travel, @tolerance) is some(middle) {
+        ahead.push(next)
+        ahead.push(@sample(middle))
+        halvings += 1
+      } else {
+        record(next, edit spans, is_new: not last.leads_to(next, @tolerance), turns)
+        last = next
+      }
+    }
+  }
+
+  spans
+}
+
+fn Drive.sample(self, travel: F64) -> Sample {
+  belt = @belt_at(travel) else return Sample { travel, belt: none, obstacles: [] }
+  Sample { travel, obstacles: @obstacles(belt), belt }
+}
+
+// If a sample is allowed, this makes it the end of the last span, or of a new one.
+fn record(sample: Sample, edit spans: List<Span>, is_new: Bool, turns: [F64]) {
+  length = sample.allowed_length() else return
+  end = Stop { travel: sample.travel, length, kind: :end }
+  if is_new { spans.push(Span { stops: [end, end] }) }
+
+  edit span = spans[spans.size - 1]
+  at = span.stops.size - 1
+  span.stops[at] = end
+  if turns.has(end.travel) { span.stops.insert(at, Stop { ..end, kind: :turning_point }) }
+}
+
+fn Sample.allowed_length(self) -> F64? {
+  if @obstacles.is_empty() { @belt?.length() } else { none }
+}
+
+// Whether there's nothing to find between two samples that have no mark between them. Either the
+// same thing rules both out, or both are allowed and have the same loops.
+fn Sample.is_like(self, other: Sample) -> Bool {
+  a = @belt else return other.belt is none
+  b = other.belt else return false
+  if not (@obstacles.is_empty() and other.obstacles.is_empty()) {
+    return @obstacles.any(obstacle => other.obstacles.has(obstacle))
+  }
+
+  // A loop adds a full turn to a wrap. Runs that swing a long way could hide that.
+  for at in 0..a.runs.size {
+    if (a.wraps[at].angle - b.wraps[at].angle).abs() >= pi { return false }
+    if a.runs[at].direction.dot(b.runs[at].direction) <= 0.0 { return false }
+  }
+
+  true
+}
+
+// Whether a sample is in the same span as the next. A loop on a pin adds no length, so it's no
+// jump.
+fn Sample.leads_to(self, next: Sample, tolerance: F64) -> Bool {
+  before = @allowed_length() else return false
+  after = next.allowed_length() else return false
+  (after - before).abs() <= tolerance or @is_like(next)
+}
