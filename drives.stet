@@ -6,12 +6,18 @@ part of tangents
 pub data Placement { center: Point, travel: F64, belt: Belt }
 
 // A track or a length that's too large fails with `InputError.tolerance_too_fine` instead.
-pub type PlacementError = no_such_pulley(Int) | track_not_finite | track_too_short | invalid_sweep
+pub type PlacementError =
+  | no_such_pulley(Int)
+  | invalid_length
+  | track_not_finite
+  | track_too_short
+  | invalid_sweep
 
 pub PlacementError is Shown {
   fn text(self) -> Text {
     match self {
       :no_such_pulley(at) => "there's no pulley at position {at}"
+      :invalid_length => "the length has to be finite and positive"
       :track_not_finite => "the track has a number that isn't finite"
       :track_too_short => "a slot or an arm has to be longer than the tolerance"
       :invalid_sweep => "an arm's sweep can't be 0, or more than a full turn"

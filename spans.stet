@@ -8,7 +8,9 @@ part of tangents
 type Span { stops: List<Stop> } where stops.size >= 2
 
 type Stop { travel: F64, length: F64, kind: StopKind }
-type StopKind = turning_point | end
+
+// Fitting adds a stop where the belt is `passing` its length, and prefers the kinds in this order.
+type StopKind = turning_point | passing | end
 
 type Sample { travel: F64, belt: Belt?, obstacles: List<Collision> }
 

@@ -1,6 +1,8 @@
 // What the tests of placing a pulley share.
 
-import tangents { Answer, Placement, Pulley, TakeUpRange, Track, arm, slot, take_up_range }
+import tangents {
+  Answer, Placement, Point, Pulley, TakeUpRange, Track, arm, fit_belt, slot, take_up_range,
+}
 import ./helpers { Motion, clockwise, counterclockwise, moved }
 
 pub const a = clockwise(0, 0, 10)
@@ -30,6 +32,10 @@ pub fn Setup.moved(self, motion: Motion) -> Setup {
   }
 
   Setup { ..self, pulleys: moved(@pulleys, motion), track }
+}
+
+pub fn Setup.fit(self, length: F64, hint: Point? = none) -> Answer<Placement> {
+  fit_belt(@pulleys, 1, @track, length, hint, allow_collisions: @allow_collisions)
 }
 
 pub fn Setup.range(self) -> TakeUpRange? {

@@ -1,0 +1,109 @@
+// Places a pulley so that its belt has a given length.
+
+part of tangents
+
+// Returns each place on a track where the pulley at a position makes the belt this long. The center
+// that's nearest to the hint is first. Without a hint, or in a tie, the least travel is.
+pub fn fit_belt(
+  pulleys: [Pulley],
+  position: Int,
+  track: Track,
+  length: F64,
+  hint: Point? = none,
+  tolerance: F64 = default_tolerance,
+  allow_collisions: Bool = false,
+) -> Answer<Placement> fails InputError | BeltError | PlacementError {
+  check_tolerance(tolerance)
+  check_hint(hint, tolerance)
+  if not (length.is_finite() and length > 0.0) { fail PlacementError.invalid_length }
+  if not can_measure(length, tolerance) { fail InputError.tolerance_too_fine }
+  drive = Drive(pulleys, position, track, tolerance, allow_collisions)
+
+  candidates = drive.fitting_stops(drive.spans(), length).map(stop => drive.place(stop))
+  if not candidates.all(each => each.belt.length().is_near(length, tolerance)) {
+    panic("a placement's belt has the wrong length")
+  }
+
+  answer = arrange(
+    candidates,
+    (a, b) => distance(a.center, b.center) <= tolerance,
+    each => each.travel.ordered_bits(),
+  )
+
+  if answer is :found(list) and hint is some(near) {
+    return :found(nearest_first(list, near, tolerance))
+  }
+
+  answer
+}
+
+// Returns one stop for each time that the belt comes within the tolerance of a length.
+fn Drive.fitting_stops(self, spans: [Span], length: F64) -> List<Stop> {
+  visits = spans.flat_map(span => @visits(span, length))
+  var stops = visits.filter_map(visit => visit.min_by(stop => stop.rank(length)))
+  if stops.size < 2 { return stops }
+
+  // On a full turn, the last visit may go on into the first. Those whose centers are the same are
+  // merged later, like any others.
+  (first, last) = (stops[0], stops[stops.size - 1])
+  is_one_visit = visits[0].any(stop => stop.travel == 0.0)
+    and visits[visits.size - 1].any(stop => stop.travel == @track.full_travel())
+    and @is_same_place(0.0, @track.full_travel())
+  if is_one_visit and not @is_same_place(first.travel, last.travel) {
+    _ = stops.remove(if last.rank(length) < first.rank(length) { 0 } else { stops.size - 1 })
+  }
+
+  stops
+}
+
+// Returns each unbroken series of a span's stops that fit a length, including where it's passed.
+fn Drive.visits(self, span: Span, length: F64) -> List<List<Stop>> {
+  var stops = List<Stop>()
+  for at, stop in span.stops {
+    if at > 0 and @passing(span.stops[at - 1], stop, length) is some(between) {
+      stops.push(between)
+    }
+
+    stops.push(stop)
+  }
+
+  visits = stops.split_where(stop => not stop.length.is_near(length, @tolerance))
+  visits.filter(visit => not visit.is_empty()).map(visit => copy visit)
+}
+
+// Returns where the belt passes a length, between two neighboring stops.
+fn Drive.passing(self, from: Stop, to: Stop, length: F64) -> Stop? {
+  if not (min(from.length, to.length) <= length <= max(from.length, to.length)) { return none }
+  sides = tethers.bisect(from.travel, to.travel, @tolerance, travel => {
+    @belt_at(travel) is some(belt) and (belt.length() < length) == (to.length < from.length)
+  })
+
+  sides
+    .filter_map(travel => @placement_at(travel))
+    .map(each => Stop { travel: each.travel, length: each.belt.length(), kind: :passing })
+    .min_by(stop => stop.rank(length))
+}
+
+// The stop with the lowest rank stands for its visit.
+fn Stop.rank(self, length: F64) -> (Int, F64) { (Int(@kind), (@length - length).abs()) }
+
+fn Drive.is_same_place(self, travel: F64, other: F64) -> Bool {
+  distance(@track.point_at(travel), @track.point_at(other)) <= @tolerance
+}
+
+// Distances that are within the tolerance tie, so that rounding can't reorder a symmetrical pair.
+// Such ties aren't transitive, so this can't be a sort.
+fn nearest_first(placements: [Placement], hint: Point, tolerance: F64) -> List<Placement> {
+  var rest = copy placements, ordered = List<Placement>()
+  while not rest.is_empty() {
+    at = rest.find_where(each => not rest.any(other => other.is_nearer(each, hint, tolerance)))
+      else panic("one placement has to be nearest")
+    ordered.push(rest.remove(at))
+  }
+
+  ordered
+}
+
+fn Placement.is_nearer(self, other: Placement, hint: Point, tolerance: F64) -> Bool {
+  distance(other.center, hint) - distance(@center, hint) > tolerance
+}
