@@ -19,7 +19,10 @@ pub fn fit_belt(
   if not can_measure(length, tolerance) { fail InputError.tolerance_too_fine }
   drive = Drive(pulleys, position, track, tolerance, allow_collisions)
 
-  candidates = drive.fitting_stops(drive.spans(), length).map(stop => drive.place(stop))
+  spans = drive.spans()
+  if spans.any(span => drive.keeps_length(span, length)) { return :infinitely_many }
+
+  candidates = drive.fitting_stops(spans, length).map(stop => drive.place(stop))
   if not candidates.all(each => each.belt.length().is_near(length, tolerance)) {
     panic("a placement's belt has the wrong length")
   }
@@ -74,7 +77,7 @@ fn Drive.visits(self, span: Span, length: F64) -> List<List<Stop>> {
 // Returns where the belt passes a length, between two neighboring stops.
 fn Drive.passing(self, from: Stop, to: Stop, length: F64) -> Stop? {
   if not (min(from.length, to.length) <= length <= max(from.length, to.length)) { return none }
-  sides = tethers.bisect(from.travel, to.travel, @tolerance, travel => {
+  sides = bisect(from.travel, to.travel, @tolerance, travel => {
     @belt_at(travel) is some(belt) and (belt.length() < length) == (to.length < from.length)
   })
 

@@ -19,7 +19,7 @@ type Sample { travel: F64, belt: Belt?, obstacles: List<Collision> }
 const halvings_per_mark = 256
 
 fn Drive.spans(self) -> List<Span> {
-  turns = tethers.turning_points(@tethers(), @track, @tolerance)
+  turns = turning_points(@tethers(), @track, @tolerance)
   marks = marks_between(0.0, @track.full_travel(), @marks() + turns)
 
   var spans = List<Span>(), last = @sample(0.0)
@@ -30,7 +30,7 @@ fn Drive.spans(self) -> List<Span> {
     while ahead.pop() is some(next) {
       if halvings < halvings_per_mark
           and not last.is_like(next)
-          and tethers.halfway(last.travel, next.travel, @tolerance) is some(middle) {
+          and halfway(last.travel, next.travel, @tolerance) is some(middle) {
         ahead.push(next)
         ahead.push(@sample(middle))
         halvings += 1

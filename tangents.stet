@@ -7,7 +7,7 @@
 pub module
 
 part input, answer, targets, circles, lines, belts, grazes, wraps, collisions, crossings, terms
-part drives, marks, spans, take_up, fitting
+part drives, marks, spans, take_up, fitting, level
 
 import bitset { BitSet }
 import math { pi, tau }
@@ -15,7 +15,7 @@ import ./solver/apollonius
 import ./solver/geometry { Radii, Shape, direction, distance, distance_to_segment, width_of }
 import ./solver/oriented { Oriented, SignedCircle, spacing }
 import ./solver/specks
-import ./solver/tethers { Tether }
+import ./solver/tethers { Tether, bisect, halfway, orbits_evenly, slides_evenly, turning_points }
 import ./solver/tracks { circle_marks, line_marks, marks_between }
 import ./solver/triples
 

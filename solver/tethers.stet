@@ -6,7 +6,7 @@
 
 import ./geometry { Circle, Direction, Point, direction, distance }
 import ./oriented { SignedCircle }
-import ./tracks { Track, circle_marks, heading_at, marks_between }
+import ./tracks { Arm, Track, circle_marks, heading_at, marks_between }
 
 pub type Tether = SignedCircle
 
@@ -30,6 +30,23 @@ pub fn turning_points(tethers: [Tether], track: Track, tolerance: F64) -> List<F
   }
 
   turns.map(travel => travel.clamp(0.0, track.full_travel()))
+}
+
+// Whether an arm pivots on every tether's center, and they wind on as much as they pay out.
+pub fn orbits_evenly(tethers: [Tether], arm: Arm, tolerance: F64) -> Bool {
+  tethers.all(tether => distance(tether.center, arm.pivot) <= tolerance)
+    and tethers.sum(tether => tether.radius).abs() <= tolerance
+}
+
+// Whether the tethers all lie along a slot at some travel, and as many lead each way.
+pub fn slides_evenly(tethers: [Tether], slot: Track, travel: F64, tolerance: F64) -> Bool {
+  center = slot.point_at(travel)
+  var lines = tethers.map(tether => (outward(tether, center), distance(tether.center, center)))
+  lines.push((heading_at(slot, travel), slot.full_travel()))
+
+  // Two lines have four ends, and each may be off by the tolerance.
+  lines.all(a => lines.all(b => a.0.cross(b.0).abs() * min(a.1, b.1) <= 4.0 * tolerance))
+    and probe(travel, tethers, slot).steepest < 1.0
 }
 
 // Narrows two travels down to where a test changes. It has to be false at the first, and true at

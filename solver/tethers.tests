@@ -1,6 +1,6 @@
 import math { pi, tau }
 import random
-import ./tracks { Arm, Slot }
+import ./tracks { Slot }
 
 fn at(x: F64, y: F64) -> Point { Point { x, y } }
 

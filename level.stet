@@ -1,0 +1,54 @@
+// Says whether a belt keeps its length along a stretch, and so has infinitely many placements.
+//
+// Any stretch that's short enough stays within the tolerance of one length. So a stretch also has
+// to be long, or else the drawing has to be within the tolerance of one that keeps it exactly.
+
+part of tangents
+
+// A stretch is long if it's this much of the distance to the pulley's nearest neighbor.
+const long_share = 0.1
+
+// A pulley that's hemmed in can still move by about this many tolerances.
+const hemmed_in_tolerances = 4.0
+
+fn Drive.keeps_length(self, span: Span, length: F64) -> Bool {
+  (from, to) = (span.stops[0].travel, span.stops[span.stops.size - 1].travel)
+  is_within_range = span.stops.any(stop => stop.length - length <= @tolerance)
+    and span.stops.any(stop => length - stop.length <= @tolerance)
+  if not (is_within_range and @has_room(from, to)) { return false }
+
+  (tethers, center) = (@tethers(), @track.point_at((from + to) / 2.0))
+  if span.stops.all(stop => stop.length.is_near(length, @tolerance))
+      and tethers.any(tether => to - from > long_share * distance(tether.center, center)) {
+    return true
+  }
+
+  match @track {
+    :arm(given) => orbits_evenly(tethers, given, @tolerance)
+    :slot(_) => @slides_at_length(from, to, length)
+  }
+}
+
+// A run ends beside a neighbor, but the stretch may go on past that.
+fn Drive.slides_at_length(self, from: F64, to: F64, length: F64) -> Bool {
+  tethers = @tethers()
+  beside =
+    tethers.flat_map(tether => circle_marks(@track, Circle { center: tether.center, radius: 0 }))
+  edges = marks_between(from, to, beside)
+  for at in 1..edges.size {
+    middle = (edges[at - 1] + edges[at]) / 2.0
+    if @has_room(edges[at - 1], edges[at])
+        and slides_evenly(tethers, @track, middle, @tolerance)
+        and @belt_at(middle) is some(belt)
+        and belt.length().is_near(length, @tolerance) {
+      return true
+    }
+  }
+
+  false
+}
+
+fn Drive.has_room(self, from: F64, to: F64) -> Bool {
+  is_whole_track = from == 0.0 and to == @track.full_travel()
+  to - from > @tolerance * (if is_whole_track { 1.0 } else { hemmed_in_tolerances })
+}
