@@ -42,20 +42,19 @@ pub fn fit_belt(
 
 // Returns one stop for each time that the belt comes within the tolerance of a length.
 fn Drive.fitting_stops(self, spans: [Span], length: F64) -> List<Stop> {
-  visits = spans.flat_map(span => @visits(span, length))
-  var stops = visits.filter_map(visit => visit.min_by(stop => stop.rank(length)))
-  if stops.size < 2 { return stops }
+  var visits = spans.flat_map(span => @visits(span, length))
 
-  // On a full turn, the last visit may go on into the first. Those whose centers are the same are
-  // merged later, like any others.
-  (first, last) = (stops[0], stops[stops.size - 1])
-  is_one_visit = visits[0].any(stop => stop.travel == 0.0)
+  // On a full turn, the last visit may go on into the first.
+  wraps_around = visits.size >= 2
+    and visits[0].any(stop => stop.travel == 0.0)
     and visits[visits.size - 1].any(stop => stop.travel == @track.full_travel())
     and @is_same_place(0.0, @track.full_travel())
-  if is_one_visit and not @is_same_place(first.travel, last.travel) {
-    _ = stops.remove(if last.rank(length) < first.rank(length) { 0 } else { stops.size - 1 })
-  }
+  if wraps_around and visits.pop() is some(last) { visits[0].extend(last) }
 
+  var stops = visits.filter_map(visit => visit.min_by(stop => stop.rank(length)))
+
+  // Rounding mustn't send a placement from the start to the far end.
+  if wraps_around and @is_same_stop(visits[0][0], stops[0]) { stops[0] = visits[0][0] }
   stops
 }
 
@@ -92,6 +91,11 @@ fn Stop.rank(self, length: F64) -> (Int, F64) { (Int(@kind), (@length - length).
 
 fn Drive.is_same_place(self, travel: F64, other: F64) -> Bool {
   distance(@track.point_at(travel), @track.point_at(other)) <= @tolerance
+}
+
+// Where the length is very flat, floats can't say just where it turns.
+fn Drive.is_same_stop(self, a: Stop, b: Stop) -> Bool {
+  @is_same_place(a.travel, b.travel) or a.length.is_near(b.length, 16.0 * F64.epsilon() * a.length)
 }
 
 // Distances that are within the tolerance tie, so that rounding can't reorder a symmetrical pair.

@@ -105,6 +105,11 @@ test "a peak that spans the start of a full turn is one placement" (motion: Moti
   }
 }
 
+test "a very flat dip at the start of a full turn has a travel of 0" (motion: Motion) {
+  setup = on(idler_drive, arm(50, 35, 20, -pi / 2.0, tau)).moved(motion)
+  expect found(setup.fit(200.0 + 20.0 * pi)).map(placement => placement.travel) == [0.0]
+}
+
 test "a pulley that's listed twice is fitted by either position" {
   (position, track) = (each(1, 3), slot(50, -10, 50, 40))
   placements = found(fit_belt(twice_listed, position, track, 280))

@@ -1,0 +1,182 @@
+// Compares both calls with a slow model, which threads the belt at many places along the track.
+
+import math { pi, tau }
+import random { Rng }
+import tangents { Placement, Point, Pulley, Track, arm, point, slot, thread_belt }
+import ./drives { Setup }
+import ./helpers { Motion, clockwise, count, counterclockwise, opposite }
+
+fn end_of(track: Track) -> F64 {
+  match track {
+    :slot(given) => (given.to - given.from).length()
+    :arm(given) => given.sweep.abs() * given.length
+  }
+}
+
+fn center_at(track: Track, travel: F64) -> Point {
+  share = travel / end_of(track)
+  match track {
+    :slot(given) => given.from.mix(given.to, share)
+    :arm(given) => {
+      angle = given.start + given.sweep * share
+      given.pivot + point(angle.cos(), angle.sin()) * given.length
+    }
+  }
+}
+
+// Returns the belt's length, if the center is allowed.
+fn length_with(setup: Setup, center: Point) -> F64? {
+  var pulleys = copy setup.pulleys
+  for edit pulley in pulleys {
+    if pulley.circle == setup.pulleys[1].circle { pulley.circle.center = center }
+  }
+
+  belt = thread_belt(pulleys) catch _ { return none }
+  if setup.allow_collisions or belt.collisions().is_empty() { belt.length() } else { none }
+}
+
+fn length_at(setup: Setup, travel: F64) -> F64? {
+  length_with(setup, center_at(setup.track, travel))
+}
+
+fn fits_throughout(setup: Setup, from: F64, to: F64, length: F64) -> Bool {
+  List
+    .filled_by(65, step => length_at(setup, from + (to - from) * F64(step) / 64.0))
+    .all(found => found is some(near) and near.is_near(length, 1e-6))
+}
+
+// On the grid, tracks often touch pulleys, lie along runs and pivot on centers.
+fn drawn_setup(is_on_grid: Bool, edit rng: Rng) -> Setup {
+  allow_collisions = rng.chance(0.3)
+  size = rng.between(2, 5)
+  loop {
+    var pulleys = List.filled_by(size, _ => drawn_pulley(is_on_grid, edit rng))
+    if size > 2 and rng.chance(0.3) {
+      again = pulleys[rng.below(size)]
+      turn = if rng.chance(0.8) { again.turn } else { opposite(again.turn) }
+      pulleys.insert(rng.below(size + 1), Pulley { ..again, turn })
+    }
+
+    setup = Setup { pulleys, track: drawn_track(is_on_grid, edit rng), allow_collisions }
+    end = end_of(setup.track)
+    if end > 0.0 and length_at(setup, end * F64(rng.below(9)) / 8.0) is not none { return setup }
+  }
+}
+
+fn drawn(low: F64, high: F64, is_on_grid: Bool, edit rng: Rng) -> F64 {
+  number = low + (high - low) * rng.float()
+  if is_on_grid { number.round() } else { number }
+}
+
+fn drawn_pulley(is_on_grid: Bool, edit rng: Rng) -> Pulley {
+  (x, y) = (drawn(-4, 4, is_on_grid, edit rng), drawn(-2, 2, is_on_grid, edit rng))
+  radius = max(drawn(-0.3, 2, is_on_grid, edit rng), 0.0)
+  if rng.chance(0.5) { clockwise(x, y, radius) } else { counterclockwise(x, y, radius) }
+}
+
+fn drawn_track(is_on_grid: Bool, edit rng: Rng) -> Track {
+  (x, y) = (drawn(-4, 4, is_on_grid, edit rng), drawn(-2, 2, is_on_grid, edit rng))
+  (u, v) = (drawn(-4, 4, is_on_grid, edit rng), drawn(-2, 2, is_on_grid, edit rng))
+  if rng.chance(0.5) { return slot(2.0 * x, y, 2.0 * u, v) }
+  sweep = if rng.chance(0.3) { tau } else { v * pi }
+  arm(x, y, drawn(1, 5, is_on_grid, edit rng), u * pi / 2.0, sweep)
+}
+
+fn is_sound(setup: Setup, placement: Placement) -> Bool {
+  0.0 <= placement.travel <= end_of(setup.track)
+    and (center_at(setup.track, placement.travel) - placement.center).length() < 1e-12
+    and length_with(setup, placement.center) == placement.belt.length()
+}
+
+// Returns what's wrong with the answers for the length that the belt has at some travel.
+fn fault_at(setup: Setup, travel: F64) -> Text? {
+  length = try length_at(setup, travel)
+  range = setup.range() else return "no range, though {travel} is allowed"
+  if not (range.shortest.belt.length() - 1e-6 <= length <= range.longest.belt.length() + 1e-6) {
+    return "the length at {travel} is out of range"
+  }
+
+  placements = match setup.fit(length) {
+    :no_solution => return "nothing fits the length at {travel}"
+    :infinitely_many => {
+      step = end_of(setup.track) / 200.0
+      starts = List.filled_by(200, at => F64(at) * step)
+      if starts.any(from => fits_throughout(setup, from, from + step, length)) { return none }
+      return "the length at {travel} isn't kept"
+    }
+    :found(list) => list
+  }
+
+  for at, each in placements {
+    if not (is_sound(setup, each) and each.belt.length().is_near(length, 1e-6)) {
+      return "the placement at {each.travel} is wrong"
+    }
+
+    if at > 0 and fits_throughout(setup, placements[at - 1].travel, each.travel, length) {
+      return "the placement at {each.travel} is listed twice"
+    }
+  }
+
+  // On a full turn, the nearest way to a placement may be across the start.
+  laps: List<F64> = if setup.track is :arm(given) and given.sweep.abs() == tau {
+    [0, 1, -1]
+  } else {
+    [0]
+  }
+
+  is_listed = placements.any(each => {
+    laps.any(lap => fits_throughout(setup, travel, each.travel + lap * end_of(setup.track), length))
+  })
+
+  if is_listed { none } else { "the placement at {travel} is missing" }
+}
+
+// Returns how the answers for a length differ, between a drawing and a copy that's been moved.
+fn difference(setup: Setup, other: Setup, length: F64) -> Text? {
+  (before, after) = (setup.fit(length), other.fit(length))
+  if count(before) != count(after) { return "the count for {length} differs" }
+  if before is :found(first) and after is :found(second) {
+    for at, each in first {
+      if not each.travel.is_near(second[at].travel, 0.01) { return "a travel for {length} differs" }
+    }
+  }
+
+  none
+}
+
+test "every allowed place is in the range, and is found once by its length" (
+  seed: u64,
+  is_on_grid: Bool,
+) {
+  var rng = random.new(seed)
+  setup = drawn_setup(is_on_grid, edit rng)
+  for step in 0..=48 {
+    expect fault_at(setup, end_of(setup.track) * (F64(step) / 48.0)) == none
+  }
+}
+
+test "both ends of a range fit, and nothing beyond them does" (seed: u64, is_on_grid: Bool) {
+  var rng = random.new(seed)
+  setup = drawn_setup(is_on_grid, edit rng)
+  for at, end in setup.ends() {
+    expect is_sound(setup, end)
+    expect count(setup.fit(end.belt.length())) != 0
+    expect count(setup.fit(end.belt.length() + [-1.001e-6, 1.001e-6][at])) == 0
+  }
+}
+
+test "turning and moving a drawing changes no answer" (
+  seed: u64,
+  is_on_grid: Bool,
+  motion: Motion,
+) {
+  var rng = random.new(seed)
+  setup = drawn_setup(is_on_grid, edit rng)
+  lengths = setup.ends().map(end => end.belt.length())
+    + List
+      .filled_by(9, at => F64(at) / 8.0)
+      .filter_map(share => length_at(setup, share * end_of(setup.track)))
+  for length in lengths {
+    expect difference(setup, setup.moved(motion), length) == none
+  }
+}
