@@ -49,12 +49,16 @@ pub fn Belt.collisions(self) -> List<Collision> {
     }
   }
 
+  @intrusions() + @crossings().map(pair => Collision.runs_cross(pair.0, pair.1))
+}
+
+// Returns the overlaps and cuts, which are much quicker to find than the crossings.
+inline fn Belt.intrusions(self) -> List<Collision> {
   overlaps =
     pairs_where(@pulleys.size, (first, second) => first < second and @has_overlap(first, second))
   cuts = pairs_where(@pulleys.size, (run, pulley) => @has_cut(run, pulley))
   overlaps.map(pair => Collision.pulleys_overlap(pair.0, pair.1))
     + cuts.map(pair => Collision.run_cuts_pulley(pair.0, pair.1))
-    + @crossings().map(pair => Collision.runs_cross(pair.0, pair.1))
 }
 
 spec fn is_rising(pairs: [(Size, Size)]) -> Bool {

@@ -98,15 +98,10 @@ fn Drive.belt_at(self, travel: F64) -> Belt? {
   thread_belt(@pulleys_at(@track.point_at(travel)), @tolerance) catch _ { none }
 }
 
-// Returns the collisions that rule a belt out.
-fn Drive.obstacles(self, belt: Belt) -> List<Collision> {
-  if @allows_collisions { [] } else { belt.collisions() }
-}
-
 // Returns none for a place that's passed over.
 fn Drive.placement_at(self, travel: F64) -> Placement? {
   if not (0.0 <= travel <= @track.full_travel()) { panic("a placement is off its track") }
   belt = try @belt_at(travel)
-  if not @obstacles(belt).is_empty() { return none }
+  if not (@allows_collisions or belt.collisions().is_empty()) { return none }
   Placement { center: @track.point_at(travel), travel, belt }
 }

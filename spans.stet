@@ -49,6 +49,13 @@ fn Drive.sample(self, travel: F64) -> Sample {
   Sample { travel, obstacles: @obstacles(belt), belt }
 }
 
+// Returns some of the collisions that rule a belt out, if any do.
+fn Drive.obstacles(self, belt: Belt) -> List<Collision> {
+  if @allows_collisions { return [] }
+  intrusions = belt.intrusions()
+  if intrusions.is_empty() { belt.collisions() } else { intrusions }
+}
+
 // If a sample is allowed, this makes it the end of the last span, or of a new one.
 fn record(sample: Sample, edit spans: List<Span>, is_new: Bool, turns: [F64]) {
   length = sample.allowed_length() else return
@@ -70,8 +77,9 @@ fn Sample.allowed_length(self) -> F64? {
 fn Sample.is_like(self, other: Sample) -> Bool {
   a = @belt else return other.belt is none
   b = other.belt else return false
-  if not (@obstacles.is_empty() and other.obstacles.is_empty()) {
-    return @obstacles.any(obstacle => other.obstacles.has(obstacle))
+  if @obstacles.is_empty() != other.obstacles.is_empty() { return false }
+  if not @obstacles.is_empty() {
+    return share_any(@obstacles, other.obstacles) or share_any(a.collisions(), b.collisions())
   }
 
   // A loop adds a full turn to a wrap. Runs that swing a long way could hide that.
@@ -82,6 +90,8 @@ fn Sample.is_like(self, other: Sample) -> Bool {
 
   true
 }
+
+fn share_any(a: [Collision], b: [Collision]) -> Bool { a.any(collision => b.has(collision)) }
 
 // Whether a sample is in the same span as the next. A loop on a pin adds no length, so it's no
 // jump.

@@ -78,10 +78,10 @@ fn turns_between(from: F64, to: F64, tethers: [Tether], track: Track, tolerance:
   var ahead: List<Probe> = [probe(to, tethers, track)]
   while ahead.pop() is some(next) {
     width = next.travel - last.travel
-    drop = greatest_drop(last, width, tethers, track)
-    may_turn = last.slope <= drop and next.slope >= -drop
+    stray = greatest_stray(last, width, tethers, track)
+    may_turn = min(last.slope, next.slope) <= stray and max(last.slope, next.slope) >= -stray
     if may_turn
-        and drop * width > unseen_ripple * tolerance
+        and stray * width > unseen_ripple * tolerance
         and halfway(last.travel, next.travel, tolerance) is some(middle) {
       ahead.push(next)
       ahead.push(probe(middle, tethers, track))
@@ -122,18 +122,21 @@ fn outward(tether: Tether, center: Point) -> Direction {
   direction(tether.center, center).rotate(Point { x: length, y: -tether.radius } / between)
 }
 
-// Returns the most that the slope can fall, within some more travel. A tether's length is convex
-// along any straight line, so the slope only falls as an arm's curve turns it from the gradient.
-fn greatest_drop(start: Probe, width: F64, tethers: [Tether], track: Track) -> F64 {
+// Returns the most that the slope can stray, over some more travel, beyond what it is at each end.
+fn greatest_stray(start: Probe, width: F64, tethers: [Tether], track: Track) -> F64 {
+  // A tether's length is convex along any straight line, so on a slot the slope only rises.
   :arm(arm) = track else return 0.0
 
-  // A tether that's centered on the pivot pays out evenly, and one that's near it nearly does.
-  var pull = tethers.sum(tether => min(distance(tether.center, arm.pivot) / arm.length, 1.0))
+  // It falls as an arm curves, but only by as much as the tethers' centers are off the pivot.
+  pull = tethers.sum(tether => min(distance(tether.center, arm.pivot) / arm.length, 1.0))
+  fall = pull * width / arm.length
+  gap = start.clearance - width
+  if gap <= 0.0 { return fall }
 
-  // The pulls may also cancel. A tether swings no faster than its clearance lets it.
-  if width < start.clearance {
-    pull = min(pull, start.steepest + F64(tethers.size) * width / (start.clearance - width))
-  }
-
-  pull * width / arm.length
+  // That's loose where the pulls cancel, so this also bounds the length's third derivative. A
+  // tether's second and third, along a straight line, are at most 1 / gap and 2 / gap squared.
+  second = F64(tethers.size) / gap
+  first = start.steepest + second * width
+  third = 2.0 * second / gap + (3.0 * second + first / arm.length) / arm.length
+  min(fall, third * width * width / 8.0)
 }

@@ -27,18 +27,35 @@ test "turning points that are close together are all found" {
   expect middle == at(0, 4) and left == at(-right.x, right.y) and 0.0 < right.x < 0.5
 }
 
-test "an arm has a turning point wherever a fine scan sees the slope change sign" (seed: u64) {
-  var rng = random.new(seed)
-  tethers = List.filled_by(rng.between(2, 6), _ => {
+// None of these crosses the circle of radius 1 about the origin.
+fn drawn_tethers(edit rng: random.Rng) -> List<Tether> {
+  List.filled_by(rng.between(2, 6), _ => {
     center = at(4.0 * rng.float() - 2.0, 4.0 * rng.float() - 2.0)
     Tether { center, radius: (center.length() - 1.0) * (2.0 * rng.float() - 1.0) }
   })
+}
 
+test "an arm has a turning point wherever a fine scan sees the slope change sign" (seed: u64) {
+  var rng = random.new(seed)
+  tethers = drawn_tethers(edit rng)
   track = Track.arm(Arm { pivot: at(0, 0), length: 1, start: 0, sweep: each(tau, -tau) })
   turns = turning_points(tethers, track, 1e-9)
   for step in 0..1000 {
     (from, to) = (tau * F64(step) / 1000.0, tau * F64(step + 1) / 1000.0)
     changes = probe(from, tethers, track).slope * probe(to, tethers, track).slope < 0.0
     expect changes == (turns.count(turn => from <= turn <= to) % 2 == 1)
+  }
+}
+
+test "the slope strays no further than its bound" (seed: u64) {
+  var rng = random.new(seed)
+  tethers = drawn_tethers(edit rng)
+  track = Track.arm(Arm { pivot: at(0, 0), length: 1, start: 0, sweep: tau })
+  for _ in 0..1000 {
+    (from, width) = (tau * rng.float(), F64.pow(0.01, rng.float()))
+    (start, end) = (probe(from, tethers, track), probe(from + width, tethers, track))
+    stray = greatest_stray(start, width, tethers, track)
+    between = probe(from + width * rng.float(), tethers, track).slope
+    expect min(start.slope, end.slope) - stray <= between <= max(start.slope, end.slope) + stray
   }
 }
