@@ -1,7 +1,7 @@
 # Notes
 
 ## Open questions
-- Are there infinitely many placements on a stretch that keeps within the tolerance of the length only because it's short, as where an arm barely brings an idler to the belt? Here that's one placement, unless the stretch is over a tenth of the distance to the pulley's nearest neighbor. The drawings that keep the length exactly need no such size.
+- Are there infinitely many placements on a stretch that keeps within the tolerance of the length only because it's short, as where an arm barely brings an idler to the belt? Here that's one placement, unless the stretch is over a tenth of the distance to the pulley's farthest neighbor. The drawings that keep the length exactly need no such size.
 - An arm that pivots on the only other pulley, and is 0.9 tolerances too long, makes the belt 1.8 tolerances too long. Does that count as a drawing within the tolerance? Here it has no solution, since rule 14 comes first.
 
 ## Rules that must always hold

@@ -5,7 +5,7 @@
 
 part of tangents
 
-// A stretch is long if it's this much of the distance to the pulley's nearest neighbor.
+// A stretch is long if it's this much of the distance to the pulley's farthest neighbor.
 const long_share = 0.1
 
 // A pulley that's hemmed in can still move by about this many tolerances.
@@ -19,7 +19,7 @@ fn Drive.keeps_length(self, span: Span, length: F64) -> Bool {
 
   (tethers, center) = (@tethers(), @track.point_at((from + to) / 2.0))
   if span.stops.all(stop => stop.length.is_near(length, @tolerance))
-      and tethers.any(tether => to - from > long_share * distance(tether.center, center)) {
+      and tethers.all(tether => to - from > long_share * distance(tether.center, center)) {
     return true
   }
 

@@ -68,3 +68,10 @@ test "an idler that's hemmed in on its run has one placement" (motion: Motion) {
     expect count(setup.fit(80.0 + 2.0 * room + 20.0 * pi)) == expected
   }
 }
+
+test "a stretch isn't long just because it's beside a neighbor" (motion: Motion) {
+  // The pin moves from 2 to 10 tolerances past another, where its arm touches the run.
+  pins = [clockwise(-100, 0, 0), clockwise(0, 0, 0), clockwise(0, -100, 0)]
+  setup = on([pins[1], clockwise(5, 5, 0), pins[2], pins[0]], arm(-1, 0, 1, -2e-6, -8e-6))
+  expect count(setup.moved(motion).fit(thread_belt(pins).length())) == 1
+}
