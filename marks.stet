@@ -50,6 +50,12 @@ fn Drive.marks(self) -> List<F64> {
     }
   }
 
+  // It's nearly touching a neighbor. Threading treats that specially, and it can last a long way.
+  for tether in @tethers() {
+    radius = tether.radius.abs() + @tolerance / 2.0
+    marks += circle_marks(@track, Circle { center: tether.center, radius })
+  }
+
   // One of its own runs swings to where something is in the way.
   for link in @links() {
     for heading in link.headings(fixed, runs, @tolerance) {

@@ -113,3 +113,9 @@ test "bad tracks are refused" {
     expect on(motor_drive, track).range() fails :tolerance_too_fine
   }
 }
+
+test "a stretch that only lasts while the pulley brushes a neighbor is found" (motion: Motion) {
+  // The belt goes around the third pulley, except just before the two pins meet beneath it.
+  pulleys = [clockwise(3, 0, 0), clockwise(0, -1, 0), clockwise(1, 1, 1), clockwise(1, 0, 0)]
+  expect lengths(on(pulleys, arm(1, -2, 2, 0, pi)).moved(motion).ends())[0] == 4.0
+}
