@@ -2,9 +2,12 @@
 
 import math { pi, tau }
 import random { Rng }
-import tangents { Placement, Point, Pulley, Track, arm, point, slot, thread_belt }
-import ./drives { Setup }
-import ./helpers { Motion, clockwise, count, counterclockwise, opposite }
+import tangents {
+  Arm, Placement, Point, Pulley, Slot, Track, arm, fit_belt, point, slot, take_up_range,
+  thread_belt,
+}
+import ./drives { Setup, idler_drive, on }
+import ./helpers { Motion, clockwise, count, counterclockwise, found, opposite }
 
 fn end_of(track: Track) -> F64 {
   match track {
@@ -42,7 +45,7 @@ fn length_at(setup: Setup, travel: F64) -> F64? {
 fn fits_throughout(setup: Setup, from: F64, to: F64, length: F64) -> Bool {
   List
     .filled_by(65, step => length_at(setup, from + (to - from) * F64(step) / 64.0))
-    .all(found => found is some(near) and near.is_near(length, 1e-6))
+    .all(each => each is some(near) and near.is_near(length, 1e-6))
 }
 
 // On the grid, tracks often touch pulleys, lie along runs and pivot on centers.
@@ -178,5 +181,31 @@ test "turning and moving a drawing changes no answer" (
       .filter_map(share => length_at(setup, share * end_of(setup.track)))
   for length in lengths {
     expect difference(setup, setup.moved(motion), length) == none
+  }
+}
+
+test "a range's ends and middle fit at any scale, and at the finest tolerance" (motion: Motion) {
+  (scale, fineness) = (each(1e-80, 1.0, 1e90), each(1e-2, 1e-6, 1e-11))
+  for track in [slot(50, 30, 50, -10), arm(50, 25, 20, pi, pi)] {
+    var setup = on(idler_drive, track).moved(motion)
+    for edit pulley in setup.pulleys {
+      pulley.circle.center *= scale
+      pulley.circle.radius *= scale
+    }
+
+    scaled: Track = match setup.track {
+      :slot(given) => :slot(Slot { from: given.from * scale, to: given.to * scale })
+      :arm(given) => :arm(Arm { ..given, pivot: given.pivot * scale, length: given.length * scale })
+    }
+
+    tolerance = scale * fineness
+    range = take_up_range(setup.pulleys, 1, scaled, tolerance) else panic("expected a range")
+    (least, most) = (range.shortest.belt.length(), range.longest.belt.length())
+    counts = [least, (least + most) / 2.0, most].map(
+      length => found(fit_belt(setup.pulleys, 1, scaled, length, none, tolerance)).size
+    )
+
+    // The arm takes the idler onto the belt and off again.
+    expect counts == if track is :arm(_) { [2, 2, 1] } else { [1, 1, 1] }
   }
 }
