@@ -41,6 +41,18 @@ fn Drive.new(
   tolerance: F64,
   allows_collisions: Bool,
 ) -> Drive fails InputError | BeltError | PlacementError {
+  claim (succeeds or fails :cannot_join(_, _))
+    == is_valid_drive(pulleys, position, track, tolerance)
+  claim if succeeds {
+    identical(result, Drive {
+      pulleys,
+      moving: pulleys[position].circle,
+      track,
+      tolerance,
+      allows_collisions,
+    })
+  }
+
   check_tolerance(tolerance)
   for at, pulley in pulleys { check_shape(:circle(pulley.circle), at, tolerance) }
   if pulleys.is_empty() { fail BeltError.no_pulleys }
@@ -61,11 +73,13 @@ fn Drive.new(
 }
 
 fn check_track(track: Track, tolerance: F64) fails InputError | PlacementError {
+  claim if is_valid_tolerance(tolerance) { succeeds == is_valid_track(track, tolerance) }
+
   extent = match track {
     :slot(Slot { from, to }) => {
       if not (from.is_finite() and to.is_finite()) { fail PlacementError.track_not_finite }
       if distance(from, to) <= tolerance { fail PlacementError.track_too_short }
-      Shape.line(Line { from, to })
+      max(from.max_abs_component(), to.max_abs_component())
     }
     :arm(Arm { pivot, length, start, sweep }) => {
       if not (pivot.is_finite() and [length, start, sweep].all(number => number.is_finite())) {
@@ -74,11 +88,11 @@ fn check_track(track: Track, tolerance: F64) fails InputError | PlacementError {
 
       if length <= tolerance { fail PlacementError.track_too_short }
       if sweep == 0.0 or sweep.abs() > tau { fail PlacementError.invalid_sweep }
-      Shape.point(pivot.abs() + point(length, length))
+      pivot.max_abs_component() + length
     }
   }
 
-  if not can_place(extent, tolerance) { fail InputError.tolerance_too_fine }
+  if not can_measure(extent, tolerance) { fail InputError.tolerance_too_fine }
 }
 
 // Whether a pulley is a listing of the one that moves.
@@ -100,6 +114,12 @@ fn Drive.belt_at(self, travel: F64) -> Belt? {
 
 // Returns none for a place that's passed over.
 fn Drive.placement_at(self, travel: F64) -> Placement? {
+  claim if result is some(placement) {
+    placement.is_on(@track)
+      and placement.has_moved(@moving, @pulleys, @tolerance)
+      and (@allows_collisions or placement.belt.collisions().is_empty())
+  }
+
   if not (0.0 <= travel <= @track.full_travel()) { panic("a placement is off its track") }
   belt = try @belt_at(travel)
   if not (@allows_collisions or belt.collisions().is_empty()) { return none }

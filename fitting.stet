@@ -13,6 +13,36 @@ pub fn fit_belt(
   tolerance: F64 = default_tolerance,
   allow_collisions: Bool = false,
 ) -> Answer<Placement> fails InputError | BeltError | PlacementError {
+  claim (succeeds or fails :cannot_join(_, _))
+    == (is_valid_drive(pulleys, position, track, tolerance)
+      and is_valid_hint(hint, tolerance)
+      and length > 0.0
+      and is_in_range(length, tolerance))
+
+  claim if succeeds and result is :found(list) {
+    not list.is_empty() and every placement in list {
+      placement.is_on(track)
+        and placement.has_moved(pulleys[position].circle, pulleys, tolerance)
+        and (allow_collisions or placement.belt.collisions().is_empty())
+        and placement.belt.length().is_near(length, tolerance)
+    }
+  }
+
+  claim if succeeds and result is :found(list) { are_distinct(list, tolerance) }
+  claim if succeeds and result is :found(list) and hint is some(near) {
+    every at, later in list {
+      every earlier in list[..at] {
+        not (how_far(earlier.center, near) - how_far(later.center, near) > tolerance)
+      }
+    }
+  }
+
+  claim if succeeds and result is :found(list) and hint is none {
+    every at, later in list {
+      every earlier in list[..at] { not (later.travel < earlier.travel) }
+    }
+  }
+
   check_tolerance(tolerance)
   check_hint(hint, tolerance)
   if not (length.is_finite() and length > 0.0) { fail PlacementError.invalid_length }
@@ -101,8 +131,30 @@ fn Drive.is_same_stop(self, a: Stop, b: Stop) -> Bool {
 // Distances that are within the tolerance tie, so that rounding can't reorder a symmetrical pair.
 // Such ties aren't transitive, so this can't be a sort.
 fn nearest_first(placements: [Placement], hint: Point, tolerance: F64) -> List<Placement> {
+  claim result.size == placements.size
+  claim if are_distinct(placements, tolerance) { are_distinct(result, tolerance) }
+  claim every kept in result {
+    any each in placements { identical(each, kept) }
+  }
+
+  claim every at, later in result {
+    every earlier in result[..at] { not later.is_nearer(earlier, hint, tolerance) }
+  }
+
   var rest = copy placements, ordered = List<Placement>()
   while not rest.is_empty() {
+    invariant every earlier in ordered {
+      every later in rest { not later.is_nearer(earlier, hint, tolerance) }
+    }
+
+    invariant if are_distinct(placements, tolerance) {
+      are_distinct(ordered, tolerance)
+        and are_distinct(rest, tolerance)
+        and every earlier in ordered {
+          every later in rest { not earlier.coincides(later, tolerance) }
+        }
+    }
+
     at = rest.find_where(each => not rest.any(other => other.is_nearer(each, hint, tolerance)))
       else panic("one placement has to be nearest")
     ordered.push(rest.remove(at))

@@ -13,6 +13,20 @@ pub fn take_up_range(
   tolerance: F64 = default_tolerance,
   allow_collisions: Bool = false,
 ) -> TakeUpRange? fails InputError | BeltError | PlacementError {
+  claim if is_valid_drive(pulleys, position, track, tolerance) {
+    succeeds or fails :cannot_join(_, _) or fails :tolerance_too_fine
+  } else {
+    fails
+  }
+
+  claim if succeeds and result is some(range) {
+    every placement in [range.shortest, range.longest] {
+      placement.is_on(track)
+        and placement.has_moved(pulleys[position].circle, pulleys, tolerance)
+        and (allow_collisions or placement.belt.collisions().is_empty())
+    }
+  }
+
   drive = Drive(pulleys, position, track, tolerance, allow_collisions)
   stops = drive.spans().flat_map(span => span.stops)
   (least, most) = (try stops.min_by(stop => stop.length), try stops.max_by(stop => stop.length))

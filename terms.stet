@@ -175,3 +175,58 @@ spec fn Collision.place(self) -> (Int, Int, Int) {
 }
 
 spec fn Collision.comes_before(self, other: Collision) -> Bool { @place() < other.place() }
+
+spec fn is_valid_track(track: Track, tolerance: F64) -> Bool {
+  match track {
+    :slot(given) => is_valid_shape(:line(Line { from: given.from, to: given.to }), tolerance)
+    :arm(given) => given.pivot.x.is_finite()
+      and given.pivot.y.is_finite()
+      and given.length.is_finite()
+      and given.start.is_finite()
+      and given.length > tolerance
+      and 0.0 < given.sweep.abs() <= tau
+      and max(given.pivot.x.abs(), given.pivot.y.abs()) + given.length <= tolerance * 1e14
+  }
+}
+
+spec fn is_valid_drive(pulleys: [Pulley], position: Int, track: Track, tolerance: F64) -> Bool {
+  is_valid_tolerance(tolerance)
+    and 0 <= position < pulleys.size
+    and is_valid_track(track, tolerance)
+    and every pulley in pulleys { is_valid_circle(pulley.circle, tolerance) }
+}
+
+// Whether a placement's belt has the given pulleys, with each listing of one at its center.
+spec fn Placement.has_moved(self, moving: Circle, pulleys: [Pulley], tolerance: F64) -> Bool {
+  identical(@belt.tolerance, tolerance)
+    and @belt.pulleys.size == pulleys.size
+    and every at, given in pulleys {
+      identical(
+        @belt.pulleys[at],
+        if is_same_circle(moving, given.circle, tolerance) {
+          Pulley {
+            circle: Circle { center: @center, radius: given.circle.radius },
+            turn: given.turn,
+          }
+        } else {
+          given
+        },
+      )
+    }
+}
+
+// `point_at` is taken from the code, and is only tested.
+spec fn Placement.is_on(self, track: Track) -> Bool {
+  0.0 <= @travel <= track.full_travel() and identical(@center, track.point_at(@travel))
+}
+
+// The two distances are equal, but it's easier to ask for both than to prove that in floats.
+spec fn Placement.coincides(self, other: Placement, tolerance: F64) -> Bool {
+  how_far(@center, other.center) <= tolerance and how_far(other.center, @center) <= tolerance
+}
+
+spec fn are_distinct(placements: [Placement], tolerance: F64) -> Bool {
+  every at, later in placements {
+    every earlier in placements[..at] { not earlier.coincides(later, tolerance) }
+  }
+}
