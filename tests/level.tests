@@ -75,3 +75,10 @@ test "a stretch isn't long just because it's beside a neighbor" (motion: Motion)
   setup = on([pins[1], clockwise(5, 5, 0), pins[2], pins[0]], arm(-1, 0, 1, -2e-6, -8e-6))
   expect count(setup.moved(motion).fit(thread_belt(pins).length())) == 1
 }
+
+test "a slot that keeps just the tolerance from two runs still gets an answer" (motion: Motion) {
+  // Rounding decides, at each place, whether the pulley has a loop on one run, both or neither.
+  middle = clockwise(50, 0, 10.0 - 1e-6)
+  setup = on([a, middle, z, middle], slot(20, 0, 80, 0)).colliding().moved(motion)
+  for end in setup.ends() { expect count(setup.fit(end.belt.length())) != 0 }
+}
