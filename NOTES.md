@@ -3,6 +3,7 @@
 ## Open questions
 - Are there infinitely many placements on a stretch that keeps within the tolerance of the length only because it's short, as where an arm barely brings an idler to the belt? Here that's one placement, unless the stretch is over a tenth of the distance to the pulley's farthest neighbor. The drawings that keep the length exactly need no such size.
 - An arm that pivots on the only other pulley, and is 0.9 tolerances too long, makes the belt 1.8 tolerances too long. Does that count as a drawing within the tolerance? Here it has no solution, since rule 14 comes first.
+- Does rule 13 cover a sliver of track that's only allowed by a quirk of the tolerance? A pin that's two tolerances from its neighbor can briefly count as a fold, and lose its crossing. Such slivers may be overlooked, in a fit and in a range, since no exact drawing has them.
 
 ## Rules that must always hold
 1. Every solution touches each object that I gave within the tolerance, at its contact point and on the side that its label states.
