@@ -1,9 +1,7 @@
 # Notes
 
 ## Open questions
-- Are there infinitely many placements on a stretch that keeps within the tolerance of the length only because it's short, as where an arm barely brings an idler to the belt? Here that's one placement, unless the stretch is over a tenth of the distance to the pulley's farthest neighbor. The drawings that keep the length exactly need no such size.
-- An arm that pivots on the only other pulley, and is 0.9 tolerances too long, makes the belt 1.8 tolerances too long. Does that count as a drawing within the tolerance? Here it has no solution, since rule 14 comes first.
-- Does rule 13 cover a sliver of track that's only allowed by a quirk of the tolerance? A pin that's two tolerances from its neighbor can briefly count as a fold, and lose its crossing. Such slivers may be overlooked, in a fit and in a range, since no exact drawing has them.
+- Should the take-up range heed least wraps? The ticket only speaks of fitting. Here it does, since rule 14 says that both of its ends can be fitted.
 
 ## Rules that must always hold
 1. Every solution touches each object that I gave within the tolerance, at its contact point and on the side that its label states.
@@ -18,8 +16,10 @@
 10. A belt that I can lay flat has no collisions, however the drawing is turned or moved.
 11. An idler that the belt doesn't reach, or a roller that presses on a wrap, keeps its loop and gives at least one collision, however slight the miss. A pulley that's only grazed or nipped adds no crossing.
 12. Every placement is on my track, and has no collisions unless I allowed them. A fitted one has my length, within the tolerance.
-13. No placement is missing or listed twice, however short the allowed stretch, and however the drawing is turned or moved.
+13. No placement is missing or listed twice, however short the allowed stretch, and however the drawing is turned or moved. Only a sliver that no exact drawing has may be overlooked, in a fit or in a range.
 14. Both ends of the take-up range can be fitted, and no length more than the tolerance outside it can.
+15. No fitted placement leaves a pulley short of its least wrap, by more than the tolerance along its rim. Each listing is judged by its own wrap, whether or not I allowed collisions.
+16. If I give no least wrap, no answer depends on one. Threading a belt and listing its collisions only refuse a bad one.
 
 ## Other rules
 - Where two circles touch, their shared line could be labeled in either direction. It's listed once, passing the first circle on its left, unless the other side was asked for.
@@ -40,6 +40,9 @@
 - If any allowed combination of sides has infinitely many solutions, so does the whole answer.
 - A solution is `outside` a circle of radius 0, unless `around` was asked for. Any larger circle, however small, has its own solutions outside and around it, which are merged only if they're within the tolerance.
 - For as long as the belt stays within the tolerance of the wanted length, that's one placement. It's at a turning point if there is one, or else where the length is exact, or else at the stretch's end. On an arm that sweeps a full turn, that holds across its start too.
+- A stretch that keeps the length only by being short is one placement. It's long if it's over a tenth of the distance to the pulley's farthest neighbor. The drawings that keep the length exactly need no such size.
+- An arm that makes the belt more than the tolerance too long doesn't fit, even if the arm itself is within the tolerance of one that does.
+- An allowed stretch ends where a wrap becomes too little, as it does at a collision. So only places with enough wrap count toward "infinitely many".
 - Where the length jumps, one allowed stretch ends and another begins, so the length on either side can be fitted.
 - Two placements tie if their distances from the hint are within the tolerance.
 - A pulley that's hemmed in to four tolerances of travel has one placement there, and never infinitely many.
