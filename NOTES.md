@@ -2,6 +2,7 @@
 
 ## Open questions
 - Should the take-up range heed least wraps? The ticket only speaks of fitting. Here it does, since rule 14 says that both of its ends can be fitted.
+- Does "programs that use the package today need no change" cover one that names every field of a `Pulley` in a pattern with no `..`, or matches every case of `InputError` with no `else`? The compiler asks those to name the new field or case, as it would for any that a belt or a failure gained. Here they're taken to be outside the promise.
 
 ## Rules that must always hold
 1. Every solution touches each object that I gave within the tolerance, at its contact point and on the side that its label states.

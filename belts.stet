@@ -8,7 +8,9 @@ pub table Turn     | side: Hand {
   counterclockwise | :right
 }
 
-pub data Pulley { circle: Circle, turn: Turn }
+// The belt slips if it wraps the pulley by less than `least_wrap`, in radians. Such a belt is still
+// threaded, but placing a pulley passes over it.
+pub data Pulley { circle: Circle, turn: Turn, least_wrap: F64 = 0.0 }
 
 // `wraps[i]` lies on pulley i, and `runs[i]` leads from there to the next. The last run leads back
 // to the first pulley. The pulleys and the tolerance are those that it was threaded with.
@@ -45,11 +47,11 @@ pub BeltError is Shown {
 pub fn thread_belt(pulleys: [Pulley], tolerance: F64 = default_tolerance) -> Belt
     fails InputError | BeltError {
   spec is_valid = is_valid_tolerance(tolerance)
-    and every pulley in pulleys { is_valid_circle(pulley.circle, tolerance) }
+    and every pulley in pulleys { is_valid_pulley(pulley, tolerance) }
 
   claim (fails InputError) == not is_valid
   claim if fails InputError(error) and error.culprit() is some(at) {
-    at < pulleys.size and not is_valid_circle(pulleys[at].circle, tolerance)
+    at < pulleys.size and not is_valid_pulley(pulleys[at], tolerance)
   }
 
   claim if succeeds {
@@ -97,7 +99,7 @@ pub fn thread_belt(pulleys: [Pulley], tolerance: F64 = default_tolerance) -> Bel
   }
 
   check_tolerance(tolerance)
-  for at, pulley in pulleys { check_shape(:circle(pulley.circle), at, tolerance) }
+  for at, pulley in pulleys { check_pulley(pulley, at, tolerance) }
   if pulleys.is_empty() { fail BeltError.no_pulleys }
 
   var runs = List<TangentLine>()

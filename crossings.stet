@@ -68,7 +68,7 @@ fn Belt.joints_of(self, at: Size) -> List<Joint> {
   require at < @pulleys.size
 
   (corner, wrap) = (corner_at(at, @pulleys, @runs), @wraps[at])
-  Pulley { circle, turn } = corner.pulley
+  Pulley { circle, turn, .. } = corner.pulley
   sign = if turn == :clockwise { -1.0 } else { 1.0 }
   if wrap.length <= @tolerance {
     // Where the runs overlap, the longer one gives way.

@@ -54,7 +54,7 @@ fn Drive.new(
   }
 
   check_tolerance(tolerance)
-  for at, pulley in pulleys { check_shape(:circle(pulley.circle), at, tolerance) }
+  for at, pulley in pulleys { check_pulley(pulley, at, tolerance) }
   if pulleys.is_empty() { fail BeltError.no_pulleys }
   if not (0 <= position < pulleys.size) { fail PlacementError.no_such_pulley(position) }
   check_track(track, tolerance)

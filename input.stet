@@ -13,6 +13,7 @@ pub type InputError =
   | invalid_hint
   | invalid_tolerance
   | tolerance_too_fine
+  | invalid_least_wrap(Size)
 
 pub InputError is Shown {
   fn text(self) -> Text {
@@ -23,6 +24,7 @@ pub InputError is Shown {
       :invalid_hint => "the hint has to be finite"
       :invalid_tolerance => "the tolerance has to be between 1e-100 and 1e100"
       :tolerance_too_fine => "the tolerance is too fine for numbers of this size"
+      :invalid_least_wrap(at) => "pulley {at} has a least wrap that isn't from 0 to 2 pi radians"
     }
   }
 }
@@ -56,6 +58,14 @@ fn check_shape(shape: Shape, at: Size, tolerance: F64) fails InputError {
   }
 
   if not can_place(shape, tolerance) { fail :tolerance_too_fine }
+}
+
+fn check_pulley(pulley: Pulley, at: Size, tolerance: F64) fails InputError {
+  claim if is_valid_tolerance(tolerance) { succeeds == is_valid_pulley(pulley, tolerance) }
+  claim if fails InputError(error) and error.culprit() is some(blamed) { blamed == at }
+
+  check_shape(:circle(pulley.circle), at, tolerance)
+  if not (0.0 <= pulley.least_wrap <= tau) { fail :invalid_least_wrap(at) }
 }
 
 // Whether floats are fine enough to put a shape within the tolerance of where it belongs. They have

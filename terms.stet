@@ -44,6 +44,10 @@ spec fn is_valid_circle(given: Circle, tolerance: F64) -> Bool {
     and is_in_range(given.radius, tolerance)
 }
 
+spec fn is_valid_pulley(given: Pulley, tolerance: F64) -> Bool {
+  is_valid_circle(given.circle, tolerance) and 0.0 <= given.least_wrap <= tau
+}
+
 spec fn is_placeable(solution: Circle, tolerance: F64) -> Bool {
   solution.center.x.abs() <= tolerance * 1e14
     and solution.center.y.abs() <= tolerance * 1e14
@@ -68,7 +72,7 @@ spec fn is_valid_hint(hint: Point?, tolerance: F64) -> Bool {
 // The position of the object that an error blames.
 spec fn InputError.culprit(self) -> Size? {
   match self {
-    :not_finite(at) | :negative_radius(at) | :no_direction(at) => at
+    :not_finite(at) | :negative_radius(at) | :no_direction(at) | :invalid_least_wrap(at) => at
     :invalid_hint | :invalid_tolerance | :tolerance_too_fine => none
   }
 }
@@ -193,7 +197,7 @@ spec fn is_valid_drive(pulleys: [Pulley], position: Int, track: Track, tolerance
   is_valid_tolerance(tolerance)
     and 0 <= position < pulleys.size
     and is_valid_track(track, tolerance)
-    and every pulley in pulleys { is_valid_circle(pulley.circle, tolerance) }
+    and every pulley in pulleys { is_valid_pulley(pulley, tolerance) }
 }
 
 // Whether a placement's belt has the given pulleys, with each listing of one at its center.
@@ -207,6 +211,7 @@ spec fn Placement.has_moved(self, moving: Circle, pulleys: [Pulley], tolerance: 
           Pulley {
             circle: Circle { center: @center, radius: given.circle.radius },
             turn: given.turn,
+            least_wrap: given.least_wrap,
           }
         } else {
           given

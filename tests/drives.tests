@@ -19,6 +19,12 @@ pub fn on(pulleys: [Pulley], track: Track) -> Setup { Setup { pulleys, track } }
 
 pub fn Setup.colliding(self) -> Setup { Setup { ..self, allow_collisions: true } }
 
+pub fn Setup.needing(self, at: Size, least_wrap: F64) -> Setup {
+  var setup = copy self
+  setup.pulleys[at].least_wrap = least_wrap
+  setup
+}
+
 pub fn Setup.moved(self, motion: Motion) -> Setup {
   track = match @track {
     :slot(given) => {
