@@ -123,5 +123,6 @@ fn Drive.placement_at(self, travel: F64) -> Placement? {
   if not (0.0 <= travel <= @track.full_travel()) { panic("a placement is off its track") }
   belt = try @belt_at(travel)
   if not (@allows_collisions or belt.collisions().is_empty()) { return none }
+  if not belt.slips().is_empty() { return none }
   Placement { center: @track.point_at(travel), travel, belt }
 }

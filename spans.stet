@@ -12,7 +12,7 @@ type Stop { travel: F64, length: F64, kind: StopKind }
 // Fitting adds a stop where the belt is `passing` its length, and prefers the kinds in this order.
 type StopKind = turning_point | passing | end
 
-type Sample { travel: F64, belt: Belt?, obstacles: List<Collision> }
+type Sample { travel: F64, belt: Belt?, obstacles: List<Collision>, slips: List<Size> }
 
 // This is enough to find several changes between two marks. There's a limit because a track can
 // keep just the tolerance from two things at once, and then rounding makes changes without end.
@@ -45,8 +45,8 @@ fn Drive.spans(self) -> List<Span> {
 }
 
 fn Drive.sample(self, travel: F64) -> Sample {
-  belt = @belt_at(travel) else return Sample { travel, belt: none, obstacles: [] }
-  Sample { travel, obstacles: @obstacles(belt), belt }
+  belt = @belt_at(travel) else return Sample { travel, belt: none, obstacles: [], slips: [] }
+  Sample { travel, obstacles: @obstacles(belt), slips: belt.slips(), belt }
 }
 
 // Returns some of the collisions that rule a belt out, if any do.
@@ -68,19 +68,24 @@ fn record(sample: Sample, edit spans: List<Span>, is_new: Bool, turns: [F64]) {
   if turns.has(end.travel) { span.stops.insert(at, Stop { ..end, kind: :turning_point }) }
 }
 
+fn Sample.has_fault(self) -> Bool { not (@obstacles.is_empty() and @slips.is_empty()) }
+
 fn Sample.allowed_length(self) -> F64? {
-  if @obstacles.is_empty() { @belt?.length() } else { none }
+  if @has_fault() { none } else { @belt?.length() }
 }
 
 // Whether there's nothing to find between two samples that have no mark between them. Either the
-// same thing rules both out, or both are allowed and have the same loops.
+// same collision rules both out, or they have the same loops, and are both allowed or both slip on
+// the same pulley.
 fn Sample.is_like(self, other: Sample) -> Bool {
   a = @belt else return other.belt is none
   b = other.belt else return false
-  if @obstacles.is_empty() != other.obstacles.is_empty() { return false }
-  if not @obstacles.is_empty() {
-    return share_any(@obstacles, other.obstacles) or share_any(a.collisions(), b.collisions())
+  if not (@obstacles.is_empty() or other.obstacles.is_empty())
+      and (share_any(@obstacles, other.obstacles) or share_any(a.collisions(), b.collisions())) {
+    return true
   }
+
+  if (@has_fault() or other.has_fault()) and not share_any(@slips, other.slips) { return false }
 
   // A loop adds a full turn to a wrap. Runs that swing a long way could hide that.
   for at in 0..a.runs.size {
@@ -91,7 +96,7 @@ fn Sample.is_like(self, other: Sample) -> Bool {
   true
 }
 
-fn share_any(a: [Collision], b: [Collision]) -> Bool { a.any(collision => b.has(collision)) }
+fn share_any<Fault: Equal>(a: [Fault], b: [Fault]) -> Bool { a.any(fault => b.has(fault)) }
 
 // Whether a sample is in the same span as the next. A loop on a pin adds no length, so it's no
 // jump.
