@@ -59,8 +59,7 @@ fn Drive.marks(self) -> List<F64> {
   // One of its own runs swings to where something is in the way.
   for link in @links() {
     for heading in link.headings(fixed, runs, @tolerance) {
-      start = link.tether.point_with_normal(heading.perpendicular())
-      marks += line_marks(@track, start, heading)
+      marks += run_marks(link.tether, heading, @track)
     }
   }
 

@@ -12,3 +12,36 @@ fn Belt.slips(self) -> List<Size> {
 
   positions
 }
+
+// Marks where a wrap may start or stop being enough. A pulley between two listings of the one that
+// moves needs none. Its wrap only turns where their distance does, and that's marked already.
+fn Drive.slip_marks(self) -> List<F64> {
+  var marks = List<F64>()
+  for at, pulley in @pulleys {
+    previous = @pulleys[preceding(at, @pulleys.size)]
+    next = @pulleys[following(at, @pulleys.size)]
+    marks += match (@moves(previous), @moves(pulley), @moves(next)) {
+      (false, false, true) => @neighbor_marks(previous, pulley, next)
+      (true, false, false) =>
+        @neighbor_marks(next.reversed(), pulley.reversed(), previous.reversed())
+      else => []
+    }
+  }
+
+  marks
+}
+
+// The run that arrives at a neighbor stays put, so its least wrap fixes the one that leaves.
+fn Drive.neighbor_marks(self, fixed: Pulley, neighbor: Pulley, moving: Pulley) -> List<F64> {
+  bend = neighbor.least_bend(@tolerance) else return []
+  arriving = run_between(fixed, neighbor, @tolerance) else panic("`Drive.new` joined these")
+  run_marks(Link(neighbor, moving).tether, arriving.direction.rotate(bend), @track)
+}
+
+// Returns how the belt is turned by a wrap that's just enough, or none if any is. It keeps a little
+// inside the tolerance. At the very limit, rounding could break a stretch up between its marks.
+fn Pulley.least_bend(self, tolerance: F64) -> Direction? {
+  if @least_wrap * @circle.radius <= tolerance { return none }
+  angle = @least_wrap - 0.99 * tolerance / @circle.radius
+  Direction { x: angle.cos(), y: if @turn == :clockwise { -angle.sin() } else { angle.sin() } }
+}

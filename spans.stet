@@ -20,7 +20,7 @@ const halvings_per_mark = 256
 
 fn Drive.spans(self) -> List<Span> {
   turns = turning_points(@tethers(), @track, @tolerance)
-  marks = marks_between(0.0, @track.full_travel(), @marks() + turns)
+  marks = marks_between(0.0, @track.full_travel(), @marks() + @slip_marks() + turns)
 
   var spans = List<Span>(), last = @sample(0.0)
   record(last, edit spans, is_new: true, turns)

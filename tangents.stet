@@ -15,7 +15,9 @@ import ./solver/apollonius
 import ./solver/geometry { Radii, Shape, direction, distance, distance_to_segment, width_of }
 import ./solver/oriented { Oriented, SignedCircle, spacing }
 import ./solver/specks
-import ./solver/tethers { Tether, bisect, halfway, orbits_evenly, slides_evenly, turning_points }
+import ./solver/tethers {
+  Tether, bisect, halfway, orbits_evenly, run_marks, slides_evenly, turning_points,
+}
 import ./solver/tracks { circle_marks, line_marks, marks_between }
 import ./solver/triples
 

@@ -6,7 +6,7 @@
 
 import ./geometry { Circle, Direction, Point, direction, distance }
 import ./oriented { SignedCircle }
-import ./tracks { Arm, Track, circle_marks, heading_at, marks_between }
+import ./tracks { Arm, Track, circle_marks, heading_at, line_marks, marks_between }
 
 pub type Tether = SignedCircle
 
@@ -30,6 +30,11 @@ pub fn turning_points(tethers: [Tether], track: Track, tolerance: F64) -> List<F
   }
 
   turns.map(travel => travel.clamp(0.0, track.full_travel()))
+}
+
+// Returns the marks of the line that a tether lies along, when it leads outward at some heading.
+pub fn run_marks(tether: Tether, heading: Direction, track: Track) -> List<F64> {
+  line_marks(track, tether.point_with_normal(heading.perpendicular()), heading)
 }
 
 // Whether an arm pivots on every tether's center, and they wind on as much as they pay out.

@@ -131,3 +131,16 @@ test "a loop that only just gives enough wrap is found" (motion: Motion) {
   setup = on(idler_drive, slot(50, 0, 50, 30)).colliding().needing(1, 6.28).moved(motion)
   expect travels(setup.ends()) == [15.0, 15.08]
 }
+
+test "a wrap that's only enough at its peak is found, on a pulley that stays put" (motion: Motion) {
+  // The first run is level where the idler is lowest, and there it touches the arm's circle.
+  pulleys = [a, counterclockwise(50, 15, 5), clockwise(100, 40, 10)]
+  belt = thread_belt(pulleys)
+  setup = on(pulleys, arm(50, 22, 7, 3, 3)).colliding().moved(motion)
+  for more in [0.0, 0.999e-7] {
+    expect travels(found(setup.needing(0, belt.wraps[0].angle + more).fit(belt.length())))
+      == [11.987]
+  }
+
+  expect setup.needing(0, belt.wraps[0].angle + 1.001e-7).range() is none
+}
