@@ -21,6 +21,7 @@ fn Drive.slip_marks(self) -> List<F64> {
     previous = @pulleys[preceding(at, @pulleys.size)]
     next = @pulleys[following(at, @pulleys.size)]
     marks += match (@moves(previous), @moves(pulley), @moves(next)) {
+      (_, true, _) => @own_marks(previous, pulley, next)
       (false, false, true) => @neighbor_marks(previous, pulley, next)
       (true, false, false) =>
         @neighbor_marks(next.reversed(), pulley.reversed(), previous.reversed())
@@ -29,6 +30,13 @@ fn Drive.slip_marks(self) -> List<F64> {
   }
 
   marks
+}
+
+// Both of its runs swing. They lead outward as tethers, so the one that leaves is reversed.
+fn Drive.own_marks(self, previous: Pulley, moving: Pulley, next: Pulley) -> List<F64> {
+  bend = moving.least_bend(@tolerance) else return []
+  (arriving, leaving) = (Link(previous, moving), Link(next.reversed(), moving.reversed()))
+  spread_marks(arriving.tether, leaving.tether, -bend, @track)
 }
 
 // The run that arrives at a neighbor stays put, so its least wrap fixes the one that leaves.

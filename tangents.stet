@@ -15,6 +15,7 @@ import ./solver/apollonius
 import ./solver/geometry { Radii, Shape, direction, distance, distance_to_segment, width_of }
 import ./solver/oriented { Oriented, SignedCircle, spacing }
 import ./solver/specks
+import ./solver/spreads { spread_marks }
 import ./solver/tethers {
   Tether, bisect, halfway, orbits_evenly, run_marks, slides_evenly, turning_points,
 }

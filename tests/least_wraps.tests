@@ -144,3 +144,18 @@ test "a wrap that's only enough at its peak is found, on a pulley that stays put
 
   expect setup.needing(0, belt.wraps[0].angle + 1.001e-7).range() is none
 }
+
+test "a wrap that's only enough at its peak is found, on the pulley that moves" (motion: Motion) {
+  // With equal pulleys, the wrap is the same along the circle through their centers. Each track
+  // touches that circle from outside.
+  pulleys = [a, clockwise(-80, -120, 10), z]
+  (track, belt) =
+    (each(slot(-80, -50, -80, -300), arm(-110, -120, 30, -1, 3)), thread_belt(pulleys))
+  setup = on(pulleys, track).colliding().moved(motion)
+  for more in [0.0, 0.999e-7] {
+    expect travels(found(setup.needing(1, belt.wraps[1].angle + more).fit(belt.length())))
+      == [if track is :slot(_) { 70.0 } else { 30.0 }]
+  }
+
+  expect setup.needing(1, belt.wraps[1].angle + 1.001e-7).range() is none
+}
