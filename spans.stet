@@ -91,6 +91,11 @@ fn Sample.is_like(self, other: Sample) -> Bool {
   for at in 0..a.runs.size {
     if (a.wraps[at].angle - b.wraps[at].angle).abs() >= pi { return false }
     if a.runs[at].direction.dot(b.runs[at].direction) <= 0.0 { return false }
+
+    // A wrap also jumps a little where two pulleys stop counting as touching, and gain a run.
+    if @has_fault() and (a.runs[at].length() == 0.0) != (b.runs[at].length() == 0.0) {
+      return false
+    }
   }
 
   true

@@ -159,3 +159,11 @@ test "a wrap that's only enough at its peak is found, on the pulley that moves" 
 
   expect setup.needing(1, belt.wraps[1].angle + 1.001e-7).range() is none
 }
+
+test "a wrap that's only enough while the pulley brushes a neighbor is found" (motion: Motion) {
+  // They count as touching for 0.002 on each side of x = 1, and then the wrap drops by a jump.
+  pulleys = [counterclockwise(1, 1, 1), clockwise(1.00195, -1, 1), clockwise(-1, 1, 1)]
+  belt = thread_belt(pulleys)
+  setup = on(pulleys, slot(0, -1, 4, -1)).needing(1, belt.wraps[1].angle).moved(motion)
+  expect travels(found(setup.fit(belt.length()))) == [1.002]
+}

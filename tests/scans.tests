@@ -3,7 +3,7 @@
 import math { pi, tau }
 import random { Rng }
 import tangents {
-  Arm, Placement, Point, Pulley, Slot, Track, arm, fit_belt, point, slot, take_up_range,
+  Arm, Belt, Placement, Point, Pulley, Slot, Track, arm, fit_belt, point, slot, take_up_range,
   thread_belt,
 }
 import ./drives { Setup, idler_drive, on }
@@ -27,20 +27,24 @@ fn center_at(track: Track, travel: F64) -> Point {
   }
 }
 
-// Returns the belt's length, if the center is allowed.
-fn length_with(setup: Setup, center: Point) -> F64? {
+// Returns the belt, if the center is allowed.
+fn belt_with(setup: Setup, center: Point) -> Belt? {
   var pulleys = copy setup.pulleys
   for edit pulley in pulleys {
     if pulley.circle == setup.pulleys[1].circle { pulley.circle.center = center }
   }
 
   belt = thread_belt(pulleys) catch _ { return none }
-  if setup.allow_collisions or belt.collisions().is_empty() { belt.length() } else { none }
+  for at, pulley in pulleys {
+    if pulley.circle.radius * (pulley.least_wrap - belt.wraps[at].angle) > 1e-6 { return none }
+  }
+
+  if setup.allow_collisions or belt.collisions().is_empty() { belt } else { none }
 }
 
-fn length_at(setup: Setup, travel: F64) -> F64? {
-  length_with(setup, center_at(setup.track, travel))
-}
+fn belt_at(setup: Setup, travel: F64) -> Belt? { belt_with(setup, center_at(setup.track, travel)) }
+
+fn length_at(setup: Setup, travel: F64) -> F64? { belt_at(setup, travel)?.length() }
 
 fn fits_throughout(setup: Setup, from: F64, to: F64, length: F64) -> Bool {
   List
@@ -85,10 +89,50 @@ fn drawn_track(is_on_grid: Bool, edit rng: Rng) -> Track {
   arm(x, y, drawn(1, 5, is_on_grid, edit rng), u * pi / 2.0, sweep)
 }
 
+// Gives some pulleys a least wrap: a multiple of a right angle, or what they have at some place.
+fn with_least_wraps(take setup: Setup, edit rng: Rng) -> Setup {
+  belts = List
+    .filled_by(9, at => F64(at) / 8.0)
+    .filter_map(share => belt_at(setup, share * end_of(setup.track)))
+  for at, wrap in belts[rng.below(belts.size)].wraps {
+    choices = [
+      0.0,
+      wrap.angle,
+      wrap.angle * rng.float(),
+      (wrap.angle / pi * 2.0).floor() * pi / 2.0,
+    ]
+    setup.pulleys[at].least_wrap = choices[rng.below(4)]
+  }
+
+  setup
+}
+
+// Returns about where a wrap is greatest, by scanning ever more finely.
+fn peak_of(setup: Setup, at: Size) -> F64 {
+  end = end_of(setup.track)
+  var peak = end / 2.0, step = end / 16.0
+  for _ in 0..4 {
+    near = List.filled_by(17, i => peak + F64(i - 8) * step).filter(travel => 0.0 <= travel <= end)
+    peak = near.max_by(travel => belt_at(setup, travel).map(belt => belt.wraps[at].angle) else -1.0)
+      else panic("the last peak is on the track")
+    step /= 8.0
+  }
+
+  peak
+}
+
 fn is_sound(setup: Setup, placement: Placement) -> Bool {
   0.0 <= placement.travel <= end_of(setup.track)
     and (center_at(setup.track, placement.travel) - placement.center).length() < 1e-12
-    and length_with(setup, placement.center) == placement.belt.length()
+    and belt_with(setup, placement.center)?.length() == placement.belt.length()
+}
+
+// Whether least wraps leave a little room, at some travel, on a drive that keeps its length.
+fn is_cut_short(setup: Setup, travel: F64, length: F64) -> Bool {
+  plain = Setup { ..setup, pulleys: setup.pulleys.map(each => Pulley { ..each, least_wrap: 0 }) }
+  plain != setup
+    and plain.fit(length) is :infinitely_many
+    and [-2e-6, 2e-6].any(room => fits_throughout(setup, travel, travel + room, length))
 }
 
 // Returns what's wrong with the answers for the length that the belt has at some travel.
@@ -105,6 +149,7 @@ fn fault_at(setup: Setup, travel: F64) -> Text? {
       step = end_of(setup.track) / 200.0
       starts = List.filled_by(200, at => F64(at) * step)
       if starts.any(from => fits_throughout(setup, from, from + step, length)) { return none }
+      if is_cut_short(setup, travel, length) { return none }
       return "the length at {travel} isn't kept"
     }
     :found(list) => list
@@ -207,5 +252,62 @@ test "a range's ends and middle fit at any scale, and at the finest tolerance" (
 
     // The arm takes the idler onto the belt and off again.
     expect counts == if track is :arm(_) { [2, 2, 1] } else { [1, 1, 1] }
+  }
+}
+
+test "with least wraps, every allowed place is in the range, and is found once" (
+  seed: u64,
+  is_on_grid: Bool,
+) {
+  var rng = random.new(seed)
+  setup = with_least_wraps(drawn_setup(is_on_grid, edit rng), edit rng)
+  for step in 0..=24 {
+    expect fault_at(setup, end_of(setup.track) * (F64(step) / 24.0)) == none
+  }
+
+  for at, end in setup.ends() {
+    expect is_sound(setup, end)
+    expect count(setup.fit(end.belt.length())) != 0
+    expect count(setup.fit(end.belt.length() + [-1.001e-6, 1.001e-6][at])) == 0
+  }
+}
+
+test "a pulley that needs the most wrap that it ever has is fitted there" (
+  seed: u64,
+  is_on_grid: Bool,
+) {
+  var rng = random.new(seed)
+  setup = drawn_setup(is_on_grid, edit rng)
+  for at in 0..setup.pulleys.size {
+    peak = peak_of(setup, at)
+    belt = belt_at(setup, peak) else panic("a drawn setup has an allowed place")
+    expect fault_at(setup.needing(at, belt.wraps[at].angle), peak) == none
+  }
+}
+
+test "least wraps leave the other placements as they were, however the drawing is moved" (
+  seed: u64,
+  is_on_grid: Bool,
+  motion: Motion,
+) {
+  var rng = random.new(seed)
+  plain = drawn_setup(is_on_grid, edit rng)
+  setup = with_least_wraps(plain, edit rng)
+  hint = drawn_pulley(is_on_grid, edit rng).circle.center
+  for step in 0..=8 {
+    length = length_at(plain, end_of(plain.track) * (F64(step) / 8.0)) else continue
+    expect difference(setup, setup.moved(motion), length) == none
+
+    :found(before) = plain.fit(length, hint) else continue
+    kept = before.filter(each => belt_with(setup, each.center) is not none)
+    if kept.is_empty() { continue }
+    after = found(setup.fit(length, hint))
+
+    // Where the length is flat, any of the nearby travels can stand for a placement.
+    places = kept.filter_map(old_one => {
+      after.find_where(each => each.travel.is_near(old_one.travel, 1e-4))
+    })
+
+    expect places.size == kept.size and places.is_sorted()
   }
 }
