@@ -118,6 +118,7 @@ fn Drive.placement_at(self, travel: F64) -> Placement? {
     placement.is_on(@track)
       and placement.has_moved(@moving, @pulleys, @tolerance)
       and (@allows_collisions or placement.belt.collisions().is_empty())
+      and placement.belt.grips_every_pulley()
   }
 
   if not (0.0 <= travel <= @track.full_travel()) { panic("a placement is off its track") }

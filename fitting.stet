@@ -24,6 +24,7 @@ pub fn fit_belt(
       placement.is_on(track)
         and placement.has_moved(pulleys[position].circle, pulleys, tolerance)
         and (allow_collisions or placement.belt.collisions().is_empty())
+        and placement.belt.grips_every_pulley()
         and placement.belt.length().is_near(length, tolerance)
     }
   }

@@ -4,10 +4,23 @@ part of tangents
 
 // Returns the positions of the pulleys that are short of their least wraps.
 fn Belt.slips(self) -> List<Size> {
+  claim result.is_empty() == @grips_every_pulley()
+  claim every at in 0..@pulleys.size { result.has(at) == not @grips(at) }
+
+  // Nobody loses a placement to a pin, or to a pulley that they gave no least wrap.
+  claim every at, pulley in @pulleys {
+    if is_valid_tolerance(@tolerance)
+        and is_valid_pulley(pulley, @tolerance)
+        and 0.0 <= @wraps[at].angle <= tau
+        and (pulley.least_wrap == 0.0 or pulley.circle.radius == 0.0) {
+      not result.has(at)
+    }
+  }
+
   var positions = List<Size>()
   for at, pulley in @pulleys {
     shortfall = (pulley.least_wrap - @wraps[at].angle) * pulley.circle.radius
-    if shortfall > @tolerance { positions.push(at) }
+    if not (shortfall <= @tolerance) { positions.push(at) }
   }
 
   positions

@@ -220,6 +220,17 @@ spec fn Placement.has_moved(self, moving: Circle, pulleys: [Pulley], tolerance: 
     }
 }
 
+// Whether a listing falls short of its least wrap by no more than the tolerance, along its rim.
+spec fn Belt.grips(self, at: Int) -> Bool {
+  require 0 <= at < @pulleys.size
+
+  (@pulleys[at].least_wrap - @wraps[at].angle) * @pulleys[at].circle.radius <= @tolerance
+}
+
+spec fn Belt.grips_every_pulley(self) -> Bool {
+  every at in 0..@pulleys.size { @grips(at) }
+}
+
 // `point_at` is taken from the code, and is only tested.
 spec fn Placement.is_on(self, track: Track) -> Bool {
   0.0 <= @travel <= track.full_travel() and identical(@center, track.point_at(@travel))

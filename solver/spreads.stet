@@ -66,6 +66,8 @@ fn zeros_and_turns(quartic: pure fn(F64) -> F64) -> List<F64> {
 // Returns the tangents where a polynomial changes sign, given its value and derivatives at 0.
 fn zeros(derivatives: [F64]) -> List<F64> {
   if derivatives.size <= 1 { return [] }
+
+  // allow(may-not-terminate): each call has one derivative fewer, and the first has four.
   sign_changes(zeros(derivatives[1..]), tangent => {
     var value = 0.0
     for order, derivative in reverse derivatives {
