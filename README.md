@@ -1,6 +1,6 @@
 # tangents
 
-A Stet package for drafting tools. It constructs the circles that touch any three points, lines or circles, the lines that touch two circles, and taut belts around pulleys. Each solution comes with its contact points, and is labeled by the side that it takes of each object. It also places a motor or a tensioner to fit a stock belt.
+A Stet package for drafting tools. It constructs the circles that touch any three points, lines or circles, the lines that touch two circles, and taut belts around pulleys. Each solution comes with its contact points, and is labeled by the side that it takes of each object. It also places a motor or a tensioner to fit a stock belt, where it won't slip.
 
 Add it with `stet add PATH/TO/THIS/FOLDER drafting/tangents`. It needs no permissions.
 
@@ -56,7 +56,7 @@ That's examples/basic.stet. For a picture of six constructions, run `stet build 
 | `tangent_lines(first, second, first_side, second_side, hint, tolerance)` | An `Answer` of up to four lines, each with its contact points `from` and `to`, its `direction` and its `sides`. |
 | `thread_belt(pulleys, tolerance)` | A `Belt` with its `runs`, `wraps` and `length()`, and the `pulleys` and `tolerance` that you gave. It fails with `cannot_join(i, j)` if no run can join two neighbors. It doesn't refuse a belt that collides. Where a roller nips the belt at the end of a wrap, two runs may overlap by its `wrap.overlap()`, which the length counts once. |
 | `belt.collisions()` | A list of each `Collision` that keeps the belt from being laid flat, at the tolerance that it was threaded with. |
-| `fit_belt(pulleys, position, track, length, hint, tolerance, allow_collisions)` | An `Answer` of each `Placement` where the belt has that length. |
+| `fit_belt(pulleys, position, track, length, hint, tolerance, allow_collisions)` | An `Answer` of each `Placement` where the belt has that length, and each pulley has its least wrap. |
 | `take_up_range(pulleys, position, track, tolerance, allow_collisions)` | The `shortest` and `longest` placements on the track, or none if it has no allowed place. |
 
 The sides, hint and tolerance are optional. An `Answer` is `no_solution`, `infinitely_many` or `found(list)`. The circle or line whose outline is nearest to the hint is first, and without a hint the smallest is. A radius may be 0, for a pin or the tangents from a point. Bad input fails with an `InputError`.
@@ -125,16 +125,28 @@ That's examples/tensioner.stet. The pulley at `position` moves, with all of its 
 - `slot(x1, y1, x2, y2)` runs straight from one point to another.
 - `arm(x, y, length, start, sweep)` pivots on (x, y). Angles are in radians, counterclockwise from the x axis, and a negative sweep goes clockwise.
 
-A `Placement` has the pulley's `center`, its `travel` along the track, and the `belt` there. Places where the belt can't be threaded are passed over. So are those where it collides, unless you pass `allow_collisions: true`, as a crossed belt needs.
+A `Placement` has the pulley's `center`, its `travel` along the track, and the `belt` there. Places where the belt can't be threaded, or would slip, are passed over. So are those where it collides, unless you pass `allow_collisions: true`, as a crossed belt needs.
 
 - The center that's nearest to the hint is first. Without a hint, or in a tie, the least travel is.
 - There's one placement each time that the length passes yours. There's also one where it only comes within the tolerance, at a dip, a peak or the end of an allowed stretch.
 - There are `infinitely_many` if the belt keeps your length along a stretch, as when an idler slides along a run or an arm pivots on the only other pulley.
-- **A length between the ends of the take-up range may still not fit.** The belt may collide where it would have that length, or jump past it, as it does where an idler leaves it.
+- **A length between the ends of the take-up range may still not fit.** The belt may collide or slip where it would have that length, or jump past it, as it does where an idler leaves it.
 
 A bad position, length or track fails with a `PlacementError`, and one that's too large with `tolerance_too_fine`. Two neighbors that both stay put or both move, and can't be joined, fail with `cannot_join`.
 
-With 12 pulleys, either call takes 1 to 8 ms. Time grows with the cube of their number, so 100 take about a second.
+With 12 pulleys, either call takes 1 to 10 ms, even if each has a least wrap. Time grows with the cube of their number, so 100 take about a second.
+
+## Least wraps
+A belt slips on a pulley that it wraps too little. If a catalog asks for 120 degrees on a motor, give it that `least_wrap`, in radians. It's 0 unless you give one.
+```stet
+motor = Pulley { circle: circle(100, 0, 15), turn: :clockwise, least_wrap: F64.to_radians(120) }
+```
+- `fit_belt` gives no placement where any pulley has less, whether it moves or stays put, and even if you allow collisions. The others keep their order. In the tensioner above, if the first pulley needs 3.3, only (40.23, 7.55) is left. If the last needs 3.3 too, there's `no_solution`.
+- `take_up_range` passes over the same places, so both of its ends can be fitted.
+- A wrap is enough if it falls short by no more than the tolerance, measured along the rim. So a pin always has enough.
+- Each listing of a pulley has its own least wrap, is judged by its own wrap, and keeps its least wrap in a placement's belt.
+- **`thread_belt` still threads a belt that would slip,** and that's no collision.
+- A least wrap that isn't a number from 0 to a full turn fails with `InputError.invalid_least_wrap(position)`, in all three calls.
 
 ## Tolerance
 The tolerance is a distance in your own units, and is 1e-6 unless you give one. Objects that touch, coincide or lie in line within it are treated as doing so exactly, so one construction's results can be another's targets.
@@ -157,18 +169,19 @@ The proofs cover calls that return, and measure in floats. terms.stet defines th
 - **Belts.** Good pulleys are threaded exactly when their centers and radii leave room for one run between each pair of neighbors. Otherwise `cannot_join` names the first pair that has none. A belt has one run and one wrap per pulley, each of which ends where the next begins.
 - **Lengths.** A belt's length is the sum of its runs and wraps, less their overlaps, and a wrap's is its angle times its radius. That angle is the belt's change of heading in the pulley's direction. It's only rounded, to 0 or a full turn, where the two runs are in line within the tolerance or the belt hardly bends at a pulley that's judged to be grazed. It's never rounded to a full turn if either run has any length.
 - **Collisions.** A belt keeps the pulleys and the tolerance that you gave. Its collisions are in order, and none is listed twice. Two different pulleys are listed exactly when they overlap by more than the tolerance. Every run is tried against every pulley, and each cut that's found is listed. Measuring a cut or a shared arc, and finding crossings, are only tested.
-- **Placements.** A placement's belt has your pulleys and tolerance, with each listing of the one that moves at its center. A list of them is never empty, and has no two centers within the tolerance. None is nearer to the hint than an earlier one by more than the tolerance, and without a hint they're in order of travel. `fit_belt` only refuses good input with `cannot_join`. Finding the placements is only tested.
+- **Placements.** A placement's belt has your pulleys, their least wraps and your tolerance, with each listing of the one that moves at its center. A list of them is never empty, and has no two centers within the tolerance. None is nearer to the hint than an earlier one by more than the tolerance, and without a hint they're in order of travel. `fit_belt` only refuses good input with `cannot_join`. Finding the placements is only tested.
+- **Least wraps.** A listing is judged to slip exactly when it's short of its least wrap by more than the tolerance, along its rim. A pin never is, and nor is a pulley with no least wrap. Finding where on a track the wraps are enough is only tested.
 
 **Checked on every call,** and it's proved that no answer skips the check. A wrong answer would be a panic.
 - Each circle, line and run touches each of its objects within the tolerance, at its contact point and on the side that its label states. That's also the side that you asked for.
 - Each wrap's angle is from 0 to a full turn.
-- Each placement's travel is within its track, and its belt has no collisions unless you allowed them. A fitted one has your length, within the tolerance.
+- Each placement's travel is within its track. Its belt leaves no pulley short of its least wrap, and has no collisions unless you allowed them. A fitted one has your length, within the tolerance.
 
 **Only tested:**
 - That the circle solver misses nothing, is right about `no_solution` and `infinitely_many`, and only leaves out a circle that's enormous and remote. The tests plant circles with every label, and compare with a separate model on grids full of special cases, which they also turn, move and nudge by about the tolerance. They also draw objects that nearly cross or touch at one point, or nearly touch one line.
 - Judging whether a pulley is grazed, and so that no belt gains or loses a full turn. The tests compare with handbook formulas and with a rubber band, put rows of idlers against runs, thread belts backward and nudge them.
 - That a belt has no collisions exactly when it can be laid flat. The tests compare with a plain model, search for a way to part the strands of belts on a grid, turn, move and nudge those, and put idlers and rollers at every slight miss.
-- That no placement is missing or found twice over, that `no_solution` and `infinitely_many` are right for a fit, and that a take-up range has the true extremes, which can be fitted when nothing beyond them can. The tests scan random tracks and grids full of special cases, and turn and move those. Working out a center from its travel, breaking a tie for the hint, and which pair `cannot_join` names for a track are also only tested.
+- That no placement is missing or found twice over, that `no_solution` and `infinitely_many` are right for a fit, and that a take-up range has the true extremes, which can be fitted when nothing beyond them can. The tests scan random tracks and grids full of special cases, and turn and move those. They do so with least wraps too, including ones that are only met at a wrap's peak, and check that the other placements stay, in order. Working out a center from its travel, breaking a tie for the hint, and which pair `cannot_join` names for a track are also only tested.
 - That the checks on circles and lines refuse wrong answers, and that no input makes any check panic. Lines and belts are tried on near misses at scales from 1e-90 to 1e90, and out to the largest numbers that the tolerance allows.
 - Which kind of `InputError` or `PlacementError` a call fails with.
 - That there are at most eight circles, and that a line's `direction` has length 1.
