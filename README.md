@@ -162,26 +162,28 @@ The tolerance is a distance in your own units, and is 1e-6 unless you give one. 
 The proofs cover calls that return, and measure in floats. terms.stet defines their terms apart from the code, except for "grazed", the side that each `Turn` passes, the points of a track, and the checks below.
 
 **Proved:**
-- **Input.** Every call refuses bad input, and an error that names an object names a bad one. `tangent_lines` refuses nothing else, and `tangent_circles` only refuses good input if its solver finds a circle that floats can't place.
+- **Input.** Every call refuses bad input. `tangent_lines` refuses nothing else, and `tangent_circles` only refuses good input if its solver finds a circle that's too large or far for the tolerance. An `InputError` that names an object names a bad one, though for `fit_belt` and `take_up_range` that's only tested.
 - **Order.** A `found` list of circles or lines is never empty, and has no two solutions that are the same within the tolerance. It's in order of distance from the hint, or else of size. A solution is only merged into a duplicate that's at least as near.
 - **Lines.** Each pair of sides that you allow, and that the circles leave room for, has its line or a duplicate in the list. The answer is `infinitely_many` exactly when the circles are the same for such a pair of sides, and `no_solution` exactly when none has room.
-- **Circles.** Every circle that the solver finds, and that floats can place, is in the list or has a duplicate there, and none is nearer to the hint than the first. `no_solution` and `infinitely_many` are the solver's own verdicts. The proof stops there, and the solver is only tested.
+- **Circles.** Every circle that the solver finds is in the list or has a duplicate there, and none is nearer to the hint than the first. That leaves out those that are too large or far for the tolerance. `no_solution` and `infinitely_many` are the solver's own verdicts. The proof stops there, and the solver is only tested.
 - **Belts.** Good pulleys are threaded exactly when their centers and radii leave room for one run between each pair of neighbors. Otherwise `cannot_join` names the first pair that has none. A belt has one run and one wrap per pulley, each of which ends where the next begins.
-- **Lengths.** A belt's length is the sum of its runs and wraps, less their overlaps, and a wrap's is its angle times its radius. That angle is the belt's change of heading in the pulley's direction. It's only rounded, to 0 or a full turn, where the two runs are in line within the tolerance or the belt hardly bends at a pulley that's judged to be grazed. It's never rounded to a full turn if either run has any length.
+- **Lengths.** A belt's length is the sum of its runs and wraps, less their overlaps, and a wrap's is its angle times its radius. That angle is how far the belt turns there, in the pulley's direction. Only where the belt hardly bends may it be rounded to 0 or a full turn. Choosing rightly between those two, so that a grazed pulley gets no loop, is only tested.
 - **Collisions.** A belt keeps the pulleys and the tolerance that you gave. Its collisions are in order, and none is listed twice. Two different pulleys are listed exactly when they overlap by more than the tolerance. Every run is tried against every pulley, and each cut that's found is listed. Measuring a cut or a shared arc, and finding crossings, are only tested.
-- **Placements.** A placement's belt has your pulleys, their least wraps and your tolerance, with each listing of the one that moves at its center. A list of them is never empty, and has no two centers within the tolerance. None is nearer to the hint than an earlier one by more than the tolerance, and without a hint they're in order of travel. `fit_belt` only refuses good input with `cannot_join`. Finding the placements is only tested.
-- **Least wraps.** A listing is judged to slip exactly when it's short of its least wrap by more than the tolerance, along its rim. A pin never is, and nor is a pulley with no least wrap. Finding where on a track the wraps are enough is only tested.
+- **Placements.** A placement's belt has your pulleys, their least wraps and your tolerance, with each listing of the one that moves at its center. A list of them is never empty, and has no two centers within the tolerance. None is nearer to the hint than an earlier one by more than the tolerance, and without a hint they're in order of travel. `fit_belt` only refuses good input with `cannot_join`.
+- **Least wraps.** A listing is judged to slip exactly when it's short of its least wrap by more than the tolerance, along its rim. A pin never is, and nor is a pulley with no least wrap.
+
+The proofs about placing a pulley cover the placements that you get. They don't say that a place that fits is found, with or without least wraps.
 
 **Checked on every call,** and it's proved that no answer skips the check. A wrong answer would be a panic.
 - Each circle, line and run touches each of its objects within the tolerance, at its contact point and on the side that its label states. That's also the side that you asked for.
 - Each wrap's angle is from 0 to a full turn.
-- Each placement's travel is within its track. Its belt leaves no pulley short of its least wrap, and has no collisions unless you allowed them. A fitted one has your length, within the tolerance.
+- Each placement's travel is within its track. Its belt leaves no pulley short of its least wrap, and has no collisions unless you allowed them. A fitted one has your length, within the tolerance. This check trusts the belt's `wraps` and `collisions()`, which are only proved as far as is said above.
 
 **Only tested:**
 - That the circle solver misses nothing, is right about `no_solution` and `infinitely_many`, and only leaves out a circle that's enormous and remote. The tests plant circles with every label, and compare with a separate model on grids full of special cases, which they also turn, move and nudge by about the tolerance. They also draw objects that nearly cross or touch at one point, or nearly touch one line.
 - Judging whether a pulley is grazed, and so that no belt gains or loses a full turn. The tests compare with handbook formulas and with a rubber band, put rows of idlers against runs, thread belts backward and nudge them.
 - That a belt has no collisions exactly when it can be laid flat. The tests compare with a plain model, search for a way to part the strands of belts on a grid, turn, move and nudge those, and put idlers and rollers at every slight miss.
-- That no placement is missing or found twice over, that `no_solution` and `infinitely_many` are right for a fit, and that a take-up range has the true extremes, which can be fitted when nothing beyond them can. The tests scan random tracks and grids full of special cases, and turn and move those. They do so with least wraps too, including ones that are only met at a wrap's peak, and check that the other placements stay, in order. Working out a center from its travel, breaking a tie for the hint, and which pair `cannot_join` names for a track are also only tested.
+- That no placement is missing or found twice over, that `no_solution` and `infinitely_many` are right for a fit, and that a take-up range has the true extremes, which can be fitted when nothing beyond them can. The tests scan random tracks and grids full of special cases, and turn and move those. They do so with least wraps too, including ones that are only met at a wrap's peak, and check that the other placements stay, in order. Working out a center from its travel, breaking a tie for the hint, and that these two calls are right to say `cannot_join` are also only tested.
 - That the checks on circles and lines refuse wrong answers, and that no input makes any check panic. Lines and belts are tried on near misses at scales from 1e-90 to 1e90, and out to the largest numbers that the tolerance allows.
 - Which kind of `InputError` or `PlacementError` a call fails with.
 - That there are at most eight circles, and that a line's `direction` has length 1.
