@@ -24,6 +24,6 @@ There are two bugs, both rare, and both in `fit_belt` where one run grazes sever
 ### What was tried
 All of it went through a caller that isn't committed. Nothing panicked.
 - 430,000 fits were built from a known placement, with least wraps at and just around its own wraps, on grids and on ordinary drives. They had pins and repeated listings, and tolerances from 1e-10 to 0.1, and were turned and moved by up to 9e7. None lost its fit, both ends of every range could be fitted, and nothing beyond them could.
-- 430,000 more fits were compared with a scan of the track, and none was missing. In these two sets, about eight with collisions allowed had a second placement within ten tolerances of the first, as in bug 2.
+- 430,000 more fits were compared with a scan of the track. It showed no missing placement, though in two the length was flat and the placement was at the end of that stretch. On the grids in these two sets, eight fits with least wraps and collisions allowed had a second placement within ten tolerances of the first.
 - 500,000 circles were planted. As many grid drawings of circles and lines were turned and reordered, and their solutions used as targets, and no count changed. Of the planted ones, 201 failed and 145 had no solution within 2%. The three of each that I read fit README.md's limits on very large circles and on objects that nearly touch.
 - Bad least wraps are refused by all three calls. The slowest of 78,000 fits of 12 pulleys took 11 ms, and a ring of 200 took 0.6 s.
