@@ -1,9 +1,5 @@
 # Notes
 
-## Open questions
-- Should the take-up range heed least wraps? The ticket only speaks of fitting. Here it does, since rule 14 says that both of its ends can be fitted.
-- Does "programs that use the package today need no change" cover one that names every field of a `Pulley` in a pattern with no `..`, or matches every case of `InputError` with no `else`? The compiler asks those to name the new field or case, as it would for any that a belt or a failure gained. Here they're taken to be outside the promise.
-
 ## Rules that must always hold
 1. Every solution touches each object that I gave within the tolerance, at its contact point and on the side that its label states.
 2. If I ask for a side, I get only solutions on that side.
@@ -48,4 +44,6 @@
 - Two placements tie if their distances from the hint are within the tolerance.
 - A pulley that's hemmed in to four tolerances of travel has one placement there, and never infinitely many.
 - Each listing of the pulley that moves is put at the placement's center, and keeps its own radius and turn.
+- If collisions are allowed, the loop on an idler that's off the belt counts as its wrap, so it can meet a least wrap there.
 - An arm is too large for the tolerance if any of its full circle is. A take-up range is refused if its longest belt is too large to be fitted.
+- A `Pulley` may gain a field, and an `InputError` a case. A caller's pattern with no `..`, or match with no `else`, then has to name it.
