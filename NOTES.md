@@ -4,11 +4,11 @@
 1. Every solution touches each object that I gave within the tolerance, at its contact point and on the side that its label states.
 2. If I ask for a side, I get only solutions on that side.
 3. No solution is missing, and none is listed twice. README.md gives the two exceptions: an enormous, remote circle, and a tiny one at a point that the objects share.
-4. "No solution" and "infinitely many" are never mistaken for each other or for a list, even if my drawing has been turned or moved and its numbers rounded.
+4. "No solution" and "infinitely many" are never mistaken for each other or for a list, even if my drawing has been turned or moved. If its numbers were rounded, that holds only while its objects, or its belt's length, are still within the tolerance of the special case. A line is exactly the one through its two points, however far it's extended.
 5. Of the solutions that are returned, the one whose outline is nearest to my hint comes first. For placements it's the center, and in a tie the least travel.
 6. A belt has exactly one straight run per pulley, or names the pair that it can't join.
 7. A belt's length is that of its runs and wraps, which join up into one loop. A pulley that it only grazes adds nothing.
-8. Rounding my drawing within the tolerance never turns a point where the objects cross into a circle, unless that's within a factor of 20 of a given circle's size.
+8. Rounding my drawing never turns a point where the objects cross into a circle, so long as they all still pass within the tolerance of one point, with each line extended as in rule 4. The exception is a circle within a factor of 20 of a given one's size.
 9. If a belt has no collisions, I can lay it flat as drawn: it passes through no pulley, and never crosses itself.
 10. A belt that I can lay flat has no collisions, however the drawing is turned or moved.
 11. An idler that the belt doesn't reach, or a roller that presses on a wrap, keeps its loop and gives at least one collision, however slight the miss. A pulley that's only grazed or nipped adds no crossing.

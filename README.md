@@ -8,8 +8,9 @@ Add it with `stet add PATH/TO/THIS/FOLDER drafting/tangents`. It needs no permis
 import drafting/tangents { Pulley, Target, circle, line, point, tangent_circles, tangent_lines, thread_belt }
 
 fn main() {
-  // A ball that rests on the floor, and leans on a wall and a pipe.
-  (floor, wall, pipe) = (line(0, 0, 1, 0), line(0, 0, 0, 1), circle(6, 5, 3))
+  // A ball that rests on the floor, and leans on a wall and a pipe. Each line's two points span
+  // the drawing.
+  (floor, wall, pipe) = (line(0, 0, 60, 0), line(0, 0, 0, 60), circle(6, 5, 3))
   targets: [Target; 3] = [:left_of(floor), :line(wall), :outside(pipe)]
   match tangent_circles(targets, hint: point(1, 1)) {
     :no_solution => Console.print("no ball fits")
@@ -157,6 +158,22 @@ The tolerance is a distance in your own units, and is 1e-6 unless you give one. 
 - There's one exception to that. Nearly parallel objects can have an enormous solution beside the ordinary ones. If it's beyond that limit, and its center is about 1,000 times the drawing's width away or more, it's left out and the others are returned, even if it's the nearest to the hint. A coarser tolerance raises the limit.
 - Where pulleys are only a few tolerances wide or apart, or several nearly share a contact, moving one by about the tolerance may add or remove a loop.
 - That can also make a collision or a loop vanish for a sliver of a track, as when a pin passes a few tolerances from its neighbor. No exact drawing has such a sliver, and placing a pulley may overlook it.
+
+## Rounded drawings
+**A line is exactly the one through its two points, however far it's extended.** Your numbers can't say whether they were rounded. So a rounded drawing only counts as a special case while its objects, or its belt's length, are still within the tolerance of that case. Beyond that, an arc may be lost or become two, a crossing may get tiny circles, and `infinitely_many` may become `no_solution` or a list. Lines that were parallel may fail with `tolerance_too_fine`.
+
+- **Give each line by two points that span the drawing.** Rounding tilts a short line, and the error grows as it's extended.
+- **Use a tolerance of ten times your rounding step,** such as 1e-5 for six decimals. Shorter lines need proportionally more, so one that spans a tenth of that drawing needs 1e-4.
+
+This arc of radius 10 leaves a floor at `start`. It was turned by 3 degrees and saved to seven decimals.
+```stet
+(start, end) = (point(29.958886, 1.5700787), point(39.4218218, 12.0797336))
+(long, short) = (line(0, 0, 99.8629535, 5.2335956), line(0, 0, 0.9986295, 0.052336))
+
+one = tangent_circles([:left_of(long), :point(start), :point(end)])
+lost = tangent_circles([:left_of(short), :point(start), :point(end)])  // no_solution
+regained = tangent_circles([:left_of(short), :point(start), :point(end)], tolerance: 1e-4)
+```
 
 ## What's proved, checked and tested
 The proofs cover calls that return, and measure in floats. terms.stet defines their terms apart from the code, except for "grazed", the side that each `Turn` passes, the points of a track, and the checks below.

@@ -3,8 +3,9 @@
 import tangents { Pulley, Target, circle, line, point, tangent_circles, tangent_lines, thread_belt }
 
 fn main() {
-  // A ball that rests on the floor, and leans on a wall and a pipe.
-  (floor, wall, pipe) = (line(0, 0, 1, 0), line(0, 0, 0, 1), circle(6, 5, 3))
+  // A ball that rests on the floor, and leans on a wall and a pipe. Each line's two points span
+  // the drawing.
+  (floor, wall, pipe) = (line(0, 0, 60, 0), line(0, 0, 0, 60), circle(6, 5, 3))
   targets: [Target; 3] = [:left_of(floor), :line(wall), :outside(pipe)]
   match tangent_circles(targets, hint: point(1, 1)) {
     :no_solution => Console.print("no ball fits")

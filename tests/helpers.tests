@@ -35,8 +35,7 @@ pub fn GridCircle.circle(self) -> Circle { circle(F64(@x), F64(@y), F64(@radius)
 pub data Motion { degrees: u8, x: i8, y: i8 }
 
 pub fn Motion.point(self, original: Point) -> Point {
-  angle = F64(@degrees).to_radians()
-  original.rotate(point(angle.cos(), angle.sin())) + point(F64(@x), F64(@y)) * 1.1
+  turned(original, @degrees) + point(F64(@x), F64(@y)) * 1.1
 }
 
 pub fn Motion.circle(self, original: Circle) -> Circle {
@@ -58,6 +57,18 @@ pub fn Motion.target(self, original: Target) -> Target {
     :inside(given) => :inside(@circle(given))
     :around(given) => :around(@circle(given))
   }
+}
+
+// Turns a point about the origin.
+pub fn turned(original: Point, degrees: Int) -> Point {
+  angle = F64(degrees).to_radians()
+  original.rotate(point(angle.cos(), angle.sin()))
+}
+
+pub fn with_centers(pulleys: [Pulley], change: fn(Point) -> Point) -> List<Pulley> {
+  var changed = copy pulleys
+  for edit pulley in changed { pulley.circle.center = change(pulley.circle.center) }
+  changed
 }
 
 pub fn clockwise(x: F64, y: F64, radius: F64) -> Pulley {
