@@ -122,9 +122,11 @@ it takes 262.83 to 264.85
 264 fits at (59.77, 7.55), after 41.62
 264 fits at (40.23, 7.55), after 21.21
 ```
-That's examples/tensioner.stet. The pulley at `position` moves, with all of its listings, and its center follows one of these tracks, ends included. It needn't have been drawn on the track.
+That's examples/tensioner.stet. The pulley at `position` moves, with all of its listings, and its center follows one of these tracks, ends included.
 - `slot(x1, y1, x2, y2)` runs straight from one point to another.
 - `arm(x, y, length, start, sweep)` pivots on (x, y). Angles are in radians, counterclockwise from the x axis, and a negative sweep goes clockwise.
+
+It needn't have been drawn on the track, but **don't leave it on top of an equal pulley.** One with the same center and radius, within the tolerance, is a second listing of it and moves too, which may leave `no_solution`.
 
 A `Placement` has the pulley's `center`, its `travel` along the track, and the `belt` there. Places where the belt can't be threaded, or would slip, are passed over. So are those where it collides, unless you pass `allow_collisions: true`, as a crossed belt needs.
 

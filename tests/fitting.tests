@@ -118,6 +118,13 @@ test "a pulley that's listed twice is fitted by either position" {
   expect centers(found(fit_belt(twice_listed, position, track, 290))) == [(50.0, 17.486)]
 }
 
+test "a pulley that's left on an equal one is a second listing of it" {
+  (top, track) = (clockwise(0, 100, 10), slot(80, 100, 150, 100))
+  placements = found(fit_belt([a, top, clockwise(1, 0, 10), z], 2, track, 480))
+  expect centers(placements) == [(115.91, 100.0)]
+  expect fit_belt([a, top, clockwise(0, 0, 10), z], 2, track, 480) is :no_solution
+}
+
 test "the tolerance says how near a length has to be" {
   track = slot(50, 0, 150, 0)
   expect travels(found(fit_belt(motor_drive, 1, track, 442.9, tolerance: 0.1))) == [100.0]
