@@ -1,9 +1,65 @@
 // Fits where one run grazes a row of idlers. Threading pulls the belt straight past those, which
 // changes its length and its wraps by about the tolerance, on and off along the track.
 
-import tangents { Slot, Track, fit_belt, point }
-import ./drives { a, z }
-import ./helpers { counterclockwise, found, turned, with_centers }
+import math { pi, tau }
+import random { Rng }
+import tangents { Arm, Pulley, Slot, Track, fit_belt, point, thread_belt }
+import ./drives { Setup, a, on, z }
+import ./helpers { clockwise, counterclockwise, found, turned, with_centers }
+
+// Each drawn track passes through the moving pulley's center after this much travel.
+const drawn_travel = 4.0
+
+// The idlers graze the upper run from either side, and one more presses on the lower run.
+fn flat_row(edit rng: Rng) -> List<Pulley> {
+  loop {
+    var pulleys: List<Pulley> = [a]
+    for x in List.filled_by(rng.between(2, 4), _ => rng.between(1, 99)).sorted() {
+      radius = F64(rng.below(7))
+      above = counterclockwise(F64(x), 10.0 + radius, radius)
+      pulleys.push(if rng.chance(0.5) { above } else { clockwise(F64(x), 10.0 - radius, radius) })
+    }
+
+    pulleys.extend([z, counterclockwise(F64(rng.between(10, 90)), F64(rng.between(-15, -11)), 5)])
+    belt = thread_belt(pulleys) catch _ { continue }
+    if belt.collisions().is_empty() { return pulleys }
+  }
+}
+
+// Turns a drawing, may round it, and gives the pulley at some position a track through its center.
+fn on_drawn_track(row: [Pulley], position: Size, edit rng: Rng) -> Setup {
+  (degrees, is_rounded) = (rng.below(360), rng.chance(0.5))
+  listed = List.filled_by(row.size, at => row[(at + position + row.size - 1) % row.size])
+  pulleys = with_centers(listed, center => {
+    turned(center, degrees).map(each => if is_rounded { each.round_to(7) } else { each })
+  })
+
+  angle = F64(degrees).to_radians()
+    + (if rng.chance(0.7) { F64(rng.below(4)) * pi / 2.0 } else { rng.float() * tau })
+  (center, way) = (pulleys[1].circle.center, point(angle.cos(), angle.sin()))
+  if rng.chance(0.5) {
+    reach = way * drawn_travel
+    return on(pulleys, :slot(Slot { from: center - reach, to: center + reach }))
+  }
+
+  length = F64(rng.between(4, 40))
+  (pivot, swing) = (center - way * length, drawn_travel / length)
+  on(pulleys, :arm(Arm { pivot, length, start: angle - swing, sweep: 2.0 * swing }))
+}
+
+// Returns what's wrong with the answer for a length that the belt has as it's drawn.
+fn fault_as_drawn(setup: Setup, length: F64) -> Text? {
+  misses = match setup.fit(length) {
+    :infinitely_many => return none
+    :no_solution => return "nothing fits"
+    :found(list) => list.map(each => (each.travel - drawn_travel).abs())
+  }
+
+  // Where the length is flat, a place that's some way off can stand for the drawn one.
+  if not misses.any(miss => miss < 2.0) { return "the drawn place is missing" }
+  if misses.count(miss => miss < 1e-4) > 1 { return "the drawn place is listed twice" }
+  none
+}
 
 test "a belt fits as it's drawn, though it's threaded shorter just before an idler leaves it" {
   degrees = each(0..360)
@@ -17,5 +73,20 @@ test "a belt fits as it's drawn, though it's threaded shorter just before an idl
       placements = found(fit_belt(pulleys, 0, track, length, none, tolerance))
       expect placements.size == 1 and placements[0].center.length() <= reach
     }
+  }
+}
+
+test "a flat belt fits its own length, on any track through any pulley's center" (seed: u64) {
+  var rng = random.new(seed)
+  row = flat_row(edit rng)
+  for position in 0..row.size {
+    setup = on_drawn_track(row, position, edit rng)
+    own = thread_belt(setup.pulleys).length()
+    for miss in [-0.99e-6, 0.0, 0.99e-6] { expect fault_as_drawn(setup, own + miss) == none }
+
+    ends = setup.ends().map(end => end.belt.length())
+    expect ends[0] - 1e-6 <= own <= ends[1] + 1e-6
+    expect setup.fit(ends[0] - 1.001e-6) is :no_solution
+    expect setup.fit(ends[1] + 1.001e-6) is :no_solution
   }
 }
