@@ -17,6 +17,7 @@
 14. Both ends of the take-up range can be fitted, and no length more than the tolerance outside it can.
 15. No fitted placement leaves a pulley short of its least wrap, by more than the tolerance along its rim. Each listing is judged by its own wrap, whether or not I allowed collisions.
 16. If I give no least wrap, no place is ruled out for its wrap. A belt with too little wrap is threaded like any other, and that's no collision.
+17. Slivers aside, a belt that lies flat and grips as drawn fits its own length, on any track through the moving pulley's center.
 
 ## Other rules
 - Where two circles touch, their shared line could be labeled in either direction. It's listed once, passing the first circle on its left, unless the other side was asked for.
@@ -36,7 +37,7 @@
 - A line whose two points are within the tolerance of each other is refused.
 - If any allowed combination of sides has infinitely many solutions, so does the whole answer.
 - A solution is `outside` a circle of radius 0, unless `around` was asked for. Any larger circle, however small, has its own solutions outside and around it, which are merged only if they're within the tolerance.
-- For as long as the belt stays within the tolerance of the wanted length, that's one placement. It's at a turning point if there is one, or else where the length is exact, or else at the stretch's end. On an arm that sweeps a full turn, that holds across its start too.
+- For as long as the belt stays within the tolerance of the wanted length, that's one placement. It's at a turning point if there is one, or else where the length is exact, or else at the stretch's end. If none of those fits, as can happen beside a graze, it's at another place that does. On an arm that sweeps a full turn, that holds across its start too.
 - A stretch that keeps the length only by being short is one placement. It's long if it's over a tenth of the distance to the pulley's farthest neighbor. The drawings that keep the length exactly need no such size.
 - An arm that makes the belt more than the tolerance too long doesn't fit, even if the arm itself is within the tolerance of one that does.
 - An allowed stretch ends where a wrap becomes too little, as it does at a collision. So only places with enough wrap count toward "infinitely many". Those include the ones that are short by no more than the tolerance, which on a long arm can be over four tolerances of travel.

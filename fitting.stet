@@ -89,11 +89,11 @@ fn Drive.fitting_stops(self, spans: [Span], length: F64) -> List<Stop> {
   stops
 }
 
-// Returns each unbroken series of a span's stops that fit a length, including where it's passed.
+// Returns each unbroken series of a span's stops that fit a length, including fits between them.
 fn Drive.visits(self, span: Span, length: F64) -> List<List<Stop>> {
   var stops = List<Stop>()
   for at, stop in span.stops {
-    if at > 0 and @passing(span.stops[at - 1], stop, length) is some(between) {
+    if at > 0 and @fit_between(span.stops[at - 1], stop, span, length) is some(between) {
       stops.push(between)
     }
 
@@ -102,6 +102,15 @@ fn Drive.visits(self, span: Span, length: F64) -> List<List<Stop>> {
 
   visits = stops.split_where(stop => not stop.length.is_near(length, @tolerance))
   visits.filter(visit => not visit.is_empty()).map(visit => copy visit)
+}
+
+// Returns the best fit between two neighboring stops. The length doesn't turn there, so it's one
+// visit at most, even if threading makes it waver.
+fn Drive.fit_between(self, from: Stop, to: Stop, span: Span, length: F64) -> Stop? {
+  var places = span.sampled.filter(stop => from.travel <= stop.travel <= to.travel)
+  if @passing(from, to, length) is some(stop) { places.push(stop) }
+  places.retain(stop => stop.length.is_near(length, @tolerance))
+  places.min_by(stop => stop.rank(length))
 }
 
 // Returns where the belt passes a length, between two neighboring stops.

@@ -13,8 +13,8 @@ const hemmed_in_tolerances = 4.0
 
 fn Drive.keeps_length(self, span: Span, length: F64) -> Bool {
   (from, to) = (span.stops[0].travel, span.stops[span.stops.size - 1].travel)
-  is_within_range = span.stops.any(stop => stop.length - length <= @tolerance)
-    and span.stops.any(stop => length - stop.length <= @tolerance)
+  is_within_range = span.sampled.any(stop => stop.length - length <= @tolerance)
+    and span.sampled.any(stop => length - stop.length <= @tolerance)
   if not (is_within_range and @has_room(from, to)) { return false }
 
   (tethers, center) = (@tethers(), @track.point_at((from + to) / 2.0))

@@ -4,13 +4,15 @@
 part of tangents
 
 // An allowed stretch, along which the belt's length doesn't jump. Its stops are its two ends and
-// its turning points, in order, so the length only rises or only falls from one to the next.
-type Span { stops: List<Stop> } where stops.size >= 2
+// its turning points, in order, so an exact drawing's length only rises or only falls from one to
+// the next. Threading can stray from that by about the tolerance, where it pulls the belt past a
+// graze. So a span also has every place on it that was sampled.
+type Span { stops: List<Stop>, sampled: List<Stop> } where stops.size >= 2
 
 type Stop { travel: F64, length: F64, kind: StopKind }
 
 // Fitting adds a stop where the belt is `passing` its length, and prefers the kinds in this order.
-type StopKind = turning_point | passing | end
+type StopKind = turning_point | passing | end | sampled
 
 type Sample { travel: F64, belt: Belt?, obstacles: List<Collision>, slips: List<Size> }
 
@@ -22,8 +24,8 @@ fn Drive.spans(self) -> List<Span> {
   turns = turning_points(@tethers(), @track, @tolerance)
   marks = marks_between(0.0, @track.full_travel(), @marks() + @slip_marks() + turns)
 
-  var spans = List<Span>(), last = @sample(0.0)
-  record(last, edit spans, is_new: true, turns)
+  var stretches = List<List<Stop>>(), last = @sample(0.0)
+  record(last, edit stretches, is_new: true)
   for mark in marks[1..] {
     // Things only touch at a mark, so a collision may only show between two of them.
     var ahead: List<Sample> = [@sample(mark), @sample((last.travel + mark) / 2.0)], halvings = 0
@@ -35,13 +37,24 @@ fn Drive.spans(self) -> List<Span> {
         ahead.push(@sample(middle))
         halvings += 1
       } else {
-        record(next, edit spans, is_new: not last.leads_to(next, @tolerance), turns)
+        record(next, edit stretches, is_new: not last.leads_to(next, @tolerance))
         last = next
       }
     }
   }
 
-  spans
+  stretches.filter_map(sampled => span_over(sampled, turns))
+}
+
+fn span_over(sampled: [Stop], turns: [F64]) -> Span? {
+  (first, last) = (try sampled.first(), try sampled.last())
+  var stops: List<Stop> = [Stop { ..first, kind: :end }]
+  for stop in sampled {
+    if turns.has(stop.travel) { stops.push(Stop { ..stop, kind: :turning_point }) }
+  }
+
+  stops.push(Stop { ..last, kind: :end })
+  Span { stops, sampled }
 }
 
 fn Drive.sample(self, travel: F64) -> Sample {
@@ -56,16 +69,11 @@ fn Drive.obstacles(self, belt: Belt) -> List<Collision> {
   if intrusions.is_empty() { belt.collisions() } else { intrusions }
 }
 
-// If a sample is allowed, this makes it the end of the last span, or of a new one.
-fn record(sample: Sample, edit spans: List<Span>, is_new: Bool, turns: [F64]) {
+// If a sample is allowed, this adds it to the last stretch, or to a new one.
+fn record(sample: Sample, edit stretches: List<List<Stop>>, is_new: Bool) {
   length = sample.allowed_length() else return
-  end = Stop { travel: sample.travel, length, kind: :end }
-  if is_new { spans.push(Span { stops: [end, end] }) }
-
-  edit span = spans[spans.size - 1]
-  at = span.stops.size - 1
-  span.stops[at] = end
-  if turns.has(end.travel) { span.stops.insert(at, Stop { ..end, kind: :turning_point }) }
+  if is_new { stretches.push([]) }
+  stretches[stretches.size - 1].push(Stop { travel: sample.travel, length, kind: :sampled })
 }
 
 fn Sample.has_fault(self) -> Bool { not (@obstacles.is_empty() and @slips.is_empty()) }

@@ -29,7 +29,7 @@ pub fn take_up_range(
   }
 
   drive = Drive(pulleys, position, track, tolerance, allow_collisions)
-  stops = drive.spans().flat_map(span => span.stops)
+  stops = drive.spans().flat_map(span => span.sampled)
   (least, most) = (try stops.min_by(stop => stop.length), try stops.max_by(stop => stop.length))
 
   // Both ends have to be lengths that can be fitted.
