@@ -127,12 +127,22 @@ fn is_sound(setup: Setup, placement: Placement) -> Bool {
     and belt_with(setup, placement.center)?.length() == placement.belt.length()
 }
 
+// Whether a place is allowed, and its least wraps are met with no help from the tolerance.
+fn is_met_in_full(setup: Setup, travel: F64) -> Bool {
+  belt = belt_at(setup, travel) else return false
+  for at, pulley in belt.pulleys {
+    if belt.wraps[at].angle < pulley.least_wrap - 1e-12 { return false }
+  }
+
+  true
+}
+
 // Whether least wraps leave a little room, at some travel, on a drive that keeps its length.
 fn is_cut_short(setup: Setup, travel: F64, length: F64) -> Bool {
   plain = Setup { ..setup, pulleys: setup.pulleys.map(each => Pulley { ..each, least_wrap: 0 }) }
-  plain != setup
-    and plain.fit(length) is :infinitely_many
-    and [-2e-6, 2e-6].any(room => fits_throughout(setup, travel, travel + room, length))
+  plain != setup and plain.fit(length) is :infinitely_many and [-2e-6, 2e-6].any(room => {
+    fits_throughout(setup, travel, travel + room, length) and is_met_in_full(setup, travel + room)
+  })
 }
 
 // Returns what's wrong with the answers for the length that the belt has at some travel.
