@@ -145,6 +145,7 @@ A belt slips on a pulley that it wraps too little. If a catalog asks for 120 deg
 motor = Pulley { circle: circle(100, 0, 15), turn: :clockwise, least_wrap: F64.to_radians(120) }
 ```
 - `fit_belt` gives no placement where any pulley has less, whether it moves or stays put, and even if you allow collisions. The others keep their order. In the tensioner above, if the first pulley needs 3.3, only (40.23, 7.55) is left. If the last needs 3.3 too, there's `no_solution`.
+- If the belt keeps your length along a stretch, but your least wraps are only met at one place on it, there's one placement there. If they're met along a stretch, there are still `infinitely_many`. NOTES.md has the rule for drawings in between.
 - `take_up_range` passes over the same places, so both of its ends can be fitted.
 - A wrap is enough if it falls short by no more than the tolerance, measured along the rim. So a pin always has enough.
 - Each listing of a pulley has its own least wrap, is judged by its own wrap, and keeps its least wrap in a placement's belt.
@@ -204,6 +205,7 @@ The proofs about placing a pulley cover the placements that you get. They don't 
 - That a belt has no collisions exactly when it can be laid flat. The tests compare with a plain model, search for a way to part the strands of belts on a grid, turn, move and nudge those, and put idlers and rollers at every slight miss.
 - That no placement is missing or found twice over, that `no_solution` and `infinitely_many` are right for a fit, and that a take-up range has the true extremes, which can be fitted when nothing beyond them can. The tests scan random tracks and grids full of special cases, and turn and move those. They do so with least wraps too, including ones that are only met at a wrap's peak, and check that the other placements stay, in order. Working out a center from its travel, breaking a tie for the hint, and that these two calls are right to say `cannot_join` are also only tested.
 - That a belt that lies flat and grips as drawn fits its own length. The tests put rows of idlers against one run, turn and round them, and move each pulley through its drawn center.
+- That least wraps that are met at only one place give one placement there. The tests wind a belt on a hub by arms of up to 400,000, and move an idler that hardly presses on its run.
 - That the checks on circles and lines refuse wrong answers, and that no input makes any check panic. Lines and belts are tried on near misses at scales from 1e-90 to 1e90, and out to the largest numbers that the tolerance allows.
 - Which kind of `InputError` or `PlacementError` a call fails with.
 - That there are at most eight circles, and that a line's `direction` has length 1.

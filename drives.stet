@@ -101,6 +101,13 @@ fn Drive.moves(self, pulley: Pulley) -> Bool {
     and (@moving.radius - pulley.circle.radius).abs() <= @tolerance
 }
 
+// Whether just one end of a run moves.
+fn Drive.swings(self, run: Size) -> Bool {
+  require run < @pulleys.size
+
+  @moves(@pulleys[run]) != @moves(@pulleys[following(run, @pulleys.size)])
+}
+
 fn Drive.pulleys_at(self, center: Point) -> List<Pulley> {
   @pulleys.map(pulley => {
     if not @moves(pulley) { return pulley }

@@ -50,7 +50,7 @@ pub fn fit_belt(
   if not can_measure(length, tolerance) { fail InputError.tolerance_too_fine }
   drive = Drive(pulleys, position, track, tolerance, allow_collisions)
 
-  spans = drive.spans()
+  spans = drive.spans().map(span => drive.with_sole_grip(span, length))
   if spans.any(span => drive.keeps_length(span, length)) { return :infinitely_many }
 
   candidates = drive.fitting_stops(spans, length).map(stop => drive.place(stop))

@@ -12,21 +12,26 @@ const long_share = 0.1
 const hemmed_in_tolerances = 4.0
 
 fn Drive.keeps_length(self, span: Span, length: F64) -> Bool {
-  (from, to) = (span.stops[0].travel, span.stops[span.stops.size - 1].travel)
+  (from, to) = span.ends()
   is_within_range = span.sampled.any(stop => stop.length - length <= @tolerance)
     and span.sampled.any(stop => length - stop.length <= @tolerance)
   if not (is_within_range and @has_room(from, to)) { return false }
 
-  (tethers, center) = (@tethers(), @track.point_at((from + to) / 2.0))
-  if span.stops.all(stop => stop.length.is_near(length, @tolerance))
-      and tethers.all(tether => to - from > long_share * distance(tether.center, center)) {
-    return true
-  }
+  // No wrap changes as a pulley slides along its runs, so if it grips anywhere, it does all along.
+  if @track is :slot(_) and @slides_at_length(from, to, length) { return true }
+  if span.sampled.any(stop => stop.kind == :sole_grip) { return false }
 
-  match @track {
-    :arm(given) => orbits_evenly(tethers, given, @tolerance)
-    :slot(_) => @slides_at_length(from, to, length)
-  }
+  center = @track.point_at((from + to) / 2.0)
+  is_long = @tethers().all(tether => to - from > long_share * distance(tether.center, center))
+  @orbits() or (is_long and span.fits_throughout(length, @tolerance))
+}
+
+fn Span.fits_throughout(self, length: F64, tolerance: F64) -> Bool {
+  @stops.all(stop => stop.length.is_near(length, tolerance))
+}
+
+fn Drive.orbits(self) -> Bool {
+  @track is :arm(given) and orbits_evenly(@tethers(), given, @tolerance)
 }
 
 // A run ends beside a neighbor, but the stretch may go on past that.

@@ -26,18 +26,26 @@ fn Belt.slips(self) -> List<Size> {
   positions
 }
 
-// Marks where a wrap may start or stop being enough. A pulley between two listings of the one that
-// moves needs none. Its wrap only turns where their distance does, and that's marked already.
-fn Drive.slip_marks(self) -> List<F64> {
+// Returns how much more than its least wrap a pulley has, along its rim.
+fn Belt.spare(self, at: Size) -> F64 {
+  require at < @pulleys.size
+
+  (@wraps[at].angle - @pulleys[at].least_wrap) * @pulleys[at].circle.radius
+}
+
+// Marks where a wrap may start or stop being enough, if it may fall short by some slack. A pulley
+// between two listings of the one that moves needs none. Its wrap only turns where their distance
+// does, and that's marked already.
+fn Drive.slip_marks(self, slack: F64) -> List<F64> {
   var marks = List<F64>()
   for at, pulley in @pulleys {
     previous = @pulleys[preceding(at, @pulleys.size)]
     next = @pulleys[following(at, @pulleys.size)]
     marks += match (@moves(previous), @moves(pulley), @moves(next)) {
-      (_, true, _) => @own_marks(previous, pulley, next)
-      (false, false, true) => @neighbor_marks(previous, pulley, next)
+      (_, true, _) => @own_marks(previous, pulley, next, slack)
+      (false, false, true) => @neighbor_marks(previous, pulley, next, slack)
       (true, false, false) =>
-        @neighbor_marks(next.reversed(), pulley.reversed(), previous.reversed())
+        @neighbor_marks(next.reversed(), pulley.reversed(), previous.reversed(), slack)
       else => []
     }
   }
@@ -46,23 +54,29 @@ fn Drive.slip_marks(self) -> List<F64> {
 }
 
 // Both of its runs swing. They lead outward as tethers, so the one that leaves is reversed.
-fn Drive.own_marks(self, previous: Pulley, moving: Pulley, next: Pulley) -> List<F64> {
-  bend = moving.least_bend(@tolerance) else return []
+fn Drive.own_marks(self, previous: Pulley, moving: Pulley, next: Pulley, slack: F64) -> List<F64> {
+  bend = moving.least_bend(slack) else return []
   (arriving, leaving) = (Link(previous, moving), Link(next.reversed(), moving.reversed()))
   spread_marks(arriving.tether, leaving.tether, -bend, @track)
 }
 
 // The run that arrives at a neighbor stays put, so its least wrap fixes the one that leaves.
-fn Drive.neighbor_marks(self, fixed: Pulley, neighbor: Pulley, moving: Pulley) -> List<F64> {
-  bend = neighbor.least_bend(@tolerance) else return []
+fn Drive.neighbor_marks(
+  self,
+  fixed: Pulley,
+  neighbor: Pulley,
+  moving: Pulley,
+  slack: F64,
+) -> List<F64> {
+  bend = neighbor.least_bend(slack) else return []
   arriving = run_between(fixed, neighbor, @tolerance) else panic("`Drive.new` joined these")
   run_marks(Link(neighbor, moving).tether, arriving.direction.rotate(bend), @track)
 }
 
 // Returns how the belt is turned by a wrap that's just enough, or none if any is. It keeps a little
-// inside the tolerance. At the very limit, rounding could break a stretch up between its marks.
-fn Pulley.least_bend(self, tolerance: F64) -> Direction? {
-  if @least_wrap * @circle.radius <= tolerance { return none }
-  angle = @least_wrap - 0.99 * tolerance / @circle.radius
+// inside the slack. At the very limit, rounding could break a stretch up between its marks.
+fn Pulley.least_bend(self, slack: F64) -> Direction? {
+  if @least_wrap * @circle.radius <= slack { return none }
+  angle = @least_wrap - 0.99 * slack / @circle.radius
   Direction { x: angle.cos(), y: if @turn == :clockwise { -angle.sin() } else { angle.sin() } }
 }

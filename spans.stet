@@ -11,8 +11,9 @@ type Span { stops: List<Stop>, sampled: List<Stop> } where stops.size >= 2
 
 type Stop { travel: F64, length: F64, kind: StopKind }
 
-// Fitting adds a stop where the belt is `passing` its length, and prefers the kinds in this order.
-type StopKind = turning_point | passing | end | sampled
+// Fitting adds a stop where the belt is `passing` its length, or has its `sole_grip`. It prefers
+// the kinds in this order.
+type StopKind = sole_grip | turning_point | passing | end | sampled
 
 type Sample { travel: F64, belt: Belt?, obstacles: List<Collision>, slips: List<Size> }
 
@@ -22,7 +23,7 @@ const halvings_per_mark = 256
 
 fn Drive.spans(self) -> List<Span> {
   turns = turning_points(@tethers(), @track, @tolerance)
-  marks = marks_between(0.0, @track.full_travel(), @marks() + @slip_marks() + turns)
+  marks = marks_between(0.0, @track.full_travel(), @marks() + @slip_marks(@tolerance) + turns)
 
   var stretches = List<List<Stop>>(), last = @sample(0.0)
   record(last, edit stretches, is_new: true)
@@ -56,6 +57,8 @@ fn span_over(sampled: [Stop], turns: [F64]) -> Span? {
   stops.push(Stop { ..last, kind: :end })
   Span { stops, sampled }
 }
+
+fn Span.ends(self) -> (F64, F64) { (@stops[0].travel, @stops[@stops.size - 1].travel) }
 
 fn Drive.sample(self, travel: F64) -> Sample {
   belt = @belt_at(travel) else return Sample { travel, belt: none, obstacles: [], slips: [] }

@@ -7,7 +7,7 @@
 pub module
 
 part input, answer, targets, circles, lines, belts, grazes, wraps, collisions, crossings, terms
-part drives, slips, marks, spans, take_up, fitting, level
+part drives, slips, marks, spans, take_up, fitting, level, sole_grips
 
 import bitset { BitSet }
 import math { pi, tau }

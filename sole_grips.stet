@@ -1,0 +1,72 @@
+// Says whether least wraps leave just one place, on a stretch that keeps the belt's length.
+//
+// A wrap may fall short by the tolerance, so a belt that grips at one place also does for some way
+// around it. That can be any distance, on an arm that's long enough. So this goes by how much of
+// the stretch has its wraps in full.
+
+part of tangents
+
+// A wrap that changes or falls short by less than this many tolerances may only have been rounded.
+const rounding_share = 0.01
+
+// Least wraps leave more than one place if they're met in full along over this much of a span.
+const met_share = 1.0 / 3.0
+
+// Adds a level span's sole grip, if it has one, to the places that were sampled.
+fn Drive.with_sole_grip(self, take span: Span, length: F64) -> Span {
+  if @pulleys.any(pulley => pulley.least_wrap > 0.0)
+      and (span.fits_throughout(length, @tolerance) or @orbits())
+      and @sole_grip(span) is some(grip) {
+    span.sampled.push(Stop { travel: grip.travel, length: grip.belt.length(), kind: :sole_grip })
+  }
+
+  span
+}
+
+// Returns where the belt grips best, if the wraps that run short leave it no other place.
+fn Drive.sole_grip(self, span: Span) -> Placement? {
+  tight = @running_short(span)
+  if tight.is_empty() { return none }
+
+  // This measures from mark to mark, since a span reaches a little beyond the exact drawing's.
+  (from, to) = span.ends()
+  marks = marks_between(0.0, @track.full_travel(), @marks() + @slip_marks(0.0))
+  var travels = marks.filter(mark => from <= mark <= to), met = 0.0
+  for at in 1..marks.size {
+    middle = (marks[at - 1] + marks[at]) / 2.0
+    if from <= middle <= to and @belt_at(middle) is some(belt) {
+      travels.push(middle)
+      if belt.least_spare(tight) >= 0.0 { met += marks[at] - marks[at - 1] }
+    }
+  }
+
+  if met > met_share * (to - from) { return none }
+  if travels.is_empty() { travels.push((from + to) / 2.0) }
+  travels.filter_map(travel => @placement_at(travel)).max_by(each => each.belt.least_spare(tight))
+}
+
+// Returns the positions whose wraps change along a span, and somewhere are below their least wraps.
+fn Drive.running_short(self, span: Span) -> List<Size> {
+  (rounding, orbits) = (rounding_share * @tolerance, @orbits())
+  belts = span.sampled.filter_map(stop => @belt_at(stop.travel))
+  var positions = List<Size>()
+  for at in 0..@pulleys.size {
+    least = belts.map(belt => belt.spare(at)).min() else panic("a span has an allowed place")
+    swinging = [preceding(at, @pulleys.size), at].count(run => @swings(run))
+
+    // In an orbit, two runs that swing do so together, even if the pivot is a little off.
+    runs_short = if orbits {
+      swinging == 1 and least < 0.0
+    } else {
+      swinging > 0 and least < -rounding and belts.any(belt => belt.spare(at) - least > rounding)
+    }
+
+    if runs_short { positions.push(at) }
+  }
+
+  positions
+}
+
+fn Belt.least_spare(self, positions: [Size]) -> F64 {
+  positions.map(at => @spare(at)).min() else F64.infinity()
+}
