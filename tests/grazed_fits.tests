@@ -3,7 +3,7 @@
 
 import math { pi, tau }
 import random { Rng }
-import tangents { Arm, Pulley, Slot, Track, fit_belt, point, thread_belt }
+import tangents { Arm, Pulley, Slot, Track, arm, fit_belt, point, thread_belt }
 import ./drives { Setup, a, on, z }
 import ./helpers { clockwise, counterclockwise, found, turned, with_centers }
 
@@ -89,4 +89,18 @@ test "a flat belt fits its own length, on any track through any pulley's center"
     expect setup.fit(ends[0] - 1.001e-6) is :no_solution
     expect setup.fit(ends[1] + 1.001e-6) is :no_solution
   }
+}
+
+test "a least wrap adds no placement where threading tilts the run beside it" {
+  pulleys = [
+    a,
+    counterclockwise(29.9130376, 30.4993473, 5),
+    clockwise(43.202298, 25.662452, 5),
+    clockwise(78.1867547, 45.2861059, 2),
+    Pulley { ..clockwise(90.6307787, 42.2618262, 10), least_wrap: each(0.0, pi) },
+  ]
+
+  placements = found(fit_belt(pulleys, 2, arm(41.0892067, 30.193991, 5, 4.5, 1), 262.831853))
+  expect placements.map(one => one.travel.round_to(4)) == [3.2436]
+  expect placements[0].center.map(number => number.round_to(4)) == point(43.2023, 25.6625)
 }
