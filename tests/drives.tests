@@ -25,6 +25,11 @@ pub fn Setup.needing(self, at: Size, least_wrap: F64) -> Setup {
   setup
 }
 
+// Returns the setup with no least wraps.
+pub fn Setup.plain(self) -> Setup {
+  Setup { ..self, pulleys: @pulleys.map(each => Pulley { ..each, least_wrap: 0 }) }
+}
+
 pub fn Setup.moved(self, motion: Motion) -> Setup {
   track = match @track {
     :slot(given) => {

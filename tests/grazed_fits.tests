@@ -3,9 +3,9 @@
 
 import math { pi, tau }
 import random { Rng }
-import tangents { Arm, Pulley, Slot, Track, arm, fit_belt, point, thread_belt }
+import tangents { Arm, Pulley, Slot, Track, arm, fit_belt, point, slot, thread_belt }
 import ./drives { Setup, a, on, z }
-import ./helpers { clockwise, counterclockwise, found, turned, with_centers }
+import ./helpers { Motion, clockwise, count, counterclockwise, found, turned, with_centers }
 
 // Each drawn track passes through the moving pulley's center after this much travel.
 const drawn_travel = 4.0
@@ -24,6 +24,11 @@ fn flat_row(edit rng: Rng) -> List<Pulley> {
     belt = thread_belt(pulleys) catch _ { continue }
     if belt.collisions().is_empty() { return pulleys }
   }
+}
+
+fn needing_drawn_wraps(pulleys: [Pulley]) -> List<Pulley> {
+  wraps = thread_belt(pulleys).wraps
+  List.filled_by(pulleys.size, at => Pulley { ..pulleys[at], least_wrap: wraps[at].angle })
 }
 
 // Turns a drawing, may round it, and gives the pulley at some position a track through its center.
@@ -103,4 +108,40 @@ test "a least wrap adds no placement where threading tilts the run beside it" {
   placements = found(fit_belt(pulleys, 2, arm(41.0892067, 30.193991, 5, 4.5, 1), 262.831853))
   expect placements.map(one => one.travel.round_to(4)) == [3.2436]
   expect placements[0].center.map(number => number.round_to(4)) == point(43.2023, 25.6625)
+}
+
+test "least wraps that are met all along a track neither add a placement nor take one" (seed: u64) {
+  var rng = random.new(seed)
+  for _ in 0..16 {
+    row = needing_drawn_wraps(flat_row(edit rng))
+    idler = 1 + rng.below(row.size - 3)
+
+    // Only the moving pulley's wrap changes, and its neighbors'.
+    var setup = on_drawn_track(row, idler, edit rng).needing(0, 0).needing(1, 0).needing(2, 0)
+    setup.allow_collisions = rng.chance(0.5)
+    own = thread_belt(setup.pulleys).length()
+    expect count(setup.fit(own)) == count(setup.plain().fit(own))
+  }
+}
+
+test "a belt that needs every wrap that it's drawn with fits there once" (seed: u64) {
+  var rng = random.new(seed)
+  row = flat_row(edit rng)
+  for position in 0..row.size {
+    var setup = on_drawn_track(row, position, edit rng)
+    setup.pulleys = needing_drawn_wraps(setup.pulleys)
+    setup.allow_collisions = rng.chance(0.5)
+    own = thread_belt(setup.pulleys).length()
+    expect fault_as_drawn(setup, own + (rng.float() - 0.5) * 1.98e-6) == none
+  }
+}
+
+test "a least wrap doesn't split a fit where a pin's loop comes with a step in the length" (
+  motion: Motion,
+) {
+  (pin, idler) = (counterclockwise(16, 10, 0), counterclockwise(88, 13, 3))
+  pulleys = needing_drawn_wraps([counterclockwise(72, -14, 5), a, pin, idler, z])
+  setup = on(pulleys, slot(0, -7, 0, 7)).needing(4, 0).moved(motion)
+  own = thread_belt(pulleys).length()
+  expect count(fit_belt(setup.pulleys, 1, setup.track, own, none, 0.01, true)) == 1
 }

@@ -118,6 +118,12 @@ test "a dip that slips at its turning point still fits beside it" (motion: Motio
   expect travels(found(setup.fit(thread_belt(idler_drive).length()))) == [29.99]
 }
 
+test "a dip that only slips around its turning point fits on both sides" (motion: Motion) {
+  least = thread_belt([a, counterclockwise(49.94, 10, 5), z]).wraps[1].angle
+  setup = on(idler_drive, slot(20, 10, 80, 10)).needing(1, least).moved(motion)
+  expect count(setup.fit(thread_belt(idler_drive).length())) == 2
+}
+
 test "two least wraps can leave just one place" (motion: Motion) {
   belt = thread_belt(idler_drive)
   setup = on(idler_drive, slot(23, 9.9, 77, 10.1)).needing(0, belt.wraps[0].angle).moved(motion)

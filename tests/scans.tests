@@ -139,7 +139,7 @@ fn is_met_in_full(setup: Setup, travel: F64) -> Bool {
 
 // Whether least wraps leave a little room, at some travel, on a drive that keeps its length.
 fn is_cut_short(setup: Setup, travel: F64, length: F64) -> Bool {
-  plain = Setup { ..setup, pulleys: setup.pulleys.map(each => Pulley { ..each, least_wrap: 0 }) }
+  plain = setup.plain()
   plain != setup and plain.fit(length) is :infinitely_many and [-2e-6, 2e-6].any(room => {
     fits_throughout(setup, travel, travel + room, length) and is_met_in_full(setup, travel + room)
   })
