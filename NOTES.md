@@ -19,6 +19,7 @@
 16. If I give no least wrap, no place is ruled out for its wrap. A belt with too little wrap is threaded like any other, and that's no collision.
 17. Slivers aside, a belt that lies flat and grips as drawn fits its own length, on any track through the moving pulley's center.
 18. A belt that grips at only one place never gets infinitely many.
+19. A least wrap that's met all along a placement's stretch never splits it.
 
 ## Other rules
 - Where two circles touch, their shared line could be labeled in either direction. It's listed once, passing the first circle on its left, unless the other side was asked for.
@@ -42,9 +43,10 @@
 - A stretch that keeps the length only by being short is one placement. It's long if it's over a tenth of the distance to the pulley's farthest neighbor. The drawings that keep the length exactly need no such size.
 - An arm that makes the belt more than the tolerance too long doesn't fit, even if the arm itself is within the tolerance of one that does.
 - An allowed stretch ends where a wrap becomes too little, as it does at a collision. It includes the places that are short by no more than the tolerance.
+- Beside a graze, or a neighbor that the moving pulley touches, threading can tilt a run by a few tolerances. A slip that's no greater than that gets no placement, but doesn't end a stretch.
 - A stretch that keeps my length only has infinitely many placements if the wraps that change along it are met in full, with no help from the tolerance, along more than a third of it. Otherwise it has one, where the tightest has about the most to spare. So two wraps that wind against each other on an arm leave one place until they have half the tolerance to spare, however long the arm.
 - In that rule, a drawing within the tolerance of a special case has that case's wraps. None changes as an idler slides along its run, or as an arm pivots on the only other pulley. A belt that goes all the way around a pulley that another touches does so for as long as they count as touching.
-- Where the length jumps, one allowed stretch ends and another begins, so the length on either side can be fitted.
+- Where the length jumps by over two tolerances, one allowed stretch ends and another begins, so the length on either side can be fitted.
 - Two placements tie if their distances from the hint are within the tolerance.
 - A pulley that's hemmed in to four tolerances of travel has one placement there, and never infinitely many.
 - Each listing of the pulley that moves is put at the placement's center, and keeps its own radius and turn.

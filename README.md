@@ -204,7 +204,7 @@ The proofs about placing a pulley cover the placements that you get. They don't 
 - Judging whether a pulley is grazed, and so that no belt gains or loses a full turn. The tests compare with handbook formulas and with a rubber band, put rows of idlers against runs, thread belts backward and nudge them.
 - That a belt has no collisions exactly when it can be laid flat. The tests compare with a plain model, search for a way to part the strands of belts on a grid, turn, move and nudge those, and put idlers and rollers at every slight miss.
 - That no placement is missing or found twice over, that `no_solution` and `infinitely_many` are right for a fit, and that a take-up range has the true extremes, which can be fitted when nothing beyond them can. The tests scan random tracks and grids full of special cases, and turn and move those. They do so with least wraps too, including ones that are only met at a wrap's peak, and check that the other placements stay, in order. Working out a center from its travel, breaking a tie for the hint, and that these two calls are right to say `cannot_join` are also only tested.
-- That a belt that lies flat and grips as drawn fits its own length. The tests put rows of idlers against one run, turn and round them, and move each pulley through its drawn center.
+- That a belt that lies flat and grips as drawn fits its own length, and that a least wrap that's met all along a placement's stretch doesn't split it. The tests put rows of idlers against one run, turn and round them, and move each pulley through its drawn center.
 - That least wraps that are met at only one place give one placement there. The tests wind a belt on a hub by arms of up to 400,000, and move an idler that hardly presses on its run.
 - That the checks on circles and lines refuse wrong answers, and that no input makes any check panic. Lines and belts are tried on near misses at scales from 1e-90 to 1e90, and out to the largest numbers that the tolerance allows.
 - Which kind of `InputError` or `PlacementError` a call fails with.

@@ -101,7 +101,7 @@ fn Drive.visits(self, span: Span, length: F64) -> List<List<Stop>> {
   }
 
   visits = stops.split_where(stop => not stop.length.is_near(length, @tolerance))
-  visits.filter(visit => not visit.is_empty()).map(visit => copy visit)
+  visits.map(visit => visit.filter(stop => not stop.slips)).filter(visit => not visit.is_empty())
 }
 
 // Returns the best fit between two neighboring stops. The length doesn't turn there, so it's one

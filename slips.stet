@@ -33,6 +33,29 @@ fn Belt.spare(self, at: Size) -> F64 {
   (@wraps[at].angle - @pulleys[at].least_wrap) * @pulleys[at].circle.radius
 }
 
+// Whether a pulley that slips would do so however its runs were threaded.
+fn Drive.surely_slips(self, belt: Belt, at: Size) -> Bool {
+  require at < belt.pulleys.size
+
+  missing = (-belt.spare(at) - @tolerance) / belt.pulleys[at].circle.radius
+  not [preceding(at, belt.pulleys.size), at].any(run => @may_tilt(belt, run, missing))
+}
+
+// Whether threading may have tilted a run by some angle. It does that to pull the belt past a
+// graze, and where it takes the moving pulley to touch a neighbor. Both come and go along a track.
+fn Drive.may_tilt(self, belt: Belt, run: Size, angle: F64) -> Bool {
+  require run < belt.pulleys.size
+
+  ends = [run, following(run, belt.pulleys.size)].map(at => corner_at(at, belt.pulleys, belt.runs))
+  length = belt.runs[run].length()
+  is_loose = ends.any(end => end.is_slight(@tolerance)) or (length == 0.0 and @swings(run))
+
+  // Each end may be off by the tolerance as it's drawn, and again as it's threaded. Where there's
+  // hardly a run, it tilts by one pulley rolling around the other.
+  between = distance(ends[0].pulley.circle.center, ends[1].pulley.circle.center)
+  is_loose and angle * max(length, angle * between / 2.0) <= 4.0 * @tolerance
+}
+
 // Marks where a wrap may start or stop being enough, if it may fall short by some slack. A pulley
 // between two listings of the one that moves needs none. Its wrap only turns where their distance
 // does, and that's marked already.

@@ -6,16 +6,23 @@ part of tangents
 // An allowed stretch, along which the belt's length doesn't jump. Its stops are its two ends and
 // its turning points, in order, so an exact drawing's length only rises or only falls from one to
 // the next. Threading can stray from that by about the tolerance, where it pulls the belt past a
-// graze. So a span also has every place on it that was sampled.
+// graze. So a span also has every allowed place on it that was sampled.
 type Span { stops: List<Stop>, sampled: List<Stop> } where stops.size >= 2
 
-type Stop { travel: F64, length: F64, kind: StopKind }
+// A span goes on across a slip that threading may have caused, so a turning point may slip.
+type Stop { travel: F64, length: F64, kind: StopKind, slips: Bool = false }
 
 // Fitting adds a stop where the belt is `passing` its length, or has its `sole_grip`. It prefers
 // the kinds in this order.
 type StopKind = sole_grip | turning_point | passing | end | sampled
 
-type Sample { travel: F64, belt: Belt?, obstacles: List<Collision>, slips: List<Size> }
+type Sample {
+  travel: F64,
+  belt: Belt?,
+  obstacles: List<Collision>,
+  slips: List<Size>,
+  surely_slips: Bool = false,
+}
 
 // This is enough to find several changes between two marks. There's a limit because a track can
 // keep just the tolerance from two things at once, and then rounding makes changes without end.
@@ -44,14 +51,18 @@ fn Drive.spans(self) -> List<Span> {
     }
   }
 
-  stretches.filter_map(sampled => span_over(sampled, turns))
+  stretches.filter_map(stretch => span_over(stretch, turns))
 }
 
-fn span_over(sampled: [Stop], turns: [F64]) -> Span? {
+// Returns the span from the first place that grips to the last.
+fn span_over(stretch: [Stop], turns: [F64]) -> Span? {
+  sampled = stretch.filter(stop => not stop.slips)
   (first, last) = (try sampled.first(), try sampled.last())
   var stops: List<Stop> = [Stop { ..first, kind: :end }]
-  for stop in sampled {
-    if turns.has(stop.travel) { stops.push(Stop { ..stop, kind: :turning_point }) }
+  for stop in stretch {
+    if turns.has(stop.travel) and first.travel <= stop.travel <= last.travel {
+      stops.push(Stop { ..stop, kind: :turning_point })
+    }
   }
 
   stops.push(Stop { ..last, kind: :end })
@@ -62,7 +73,9 @@ fn Span.ends(self) -> (F64, F64) { (@stops[0].travel, @stops[@stops.size - 1].tr
 
 fn Drive.sample(self, travel: F64) -> Sample {
   belt = @belt_at(travel) else return Sample { travel, belt: none, obstacles: [], slips: [] }
-  Sample { travel, obstacles: @obstacles(belt), slips: belt.slips(), belt }
+  slips = belt.slips()
+  surely_slips = slips.any(at => @surely_slips(belt, at))
+  Sample { travel, obstacles: @obstacles(belt), slips, surely_slips, belt }
 }
 
 // Returns some of the collisions that rule a belt out, if any do.
@@ -72,17 +85,19 @@ fn Drive.obstacles(self, belt: Belt) -> List<Collision> {
   if intrusions.is_empty() { belt.collisions() } else { intrusions }
 }
 
-// If a sample is allowed, this adds it to the last stretch, or to a new one.
+// If a sample belongs in a stretch, this adds it to the last one, or to a new one.
 fn record(sample: Sample, edit stretches: List<List<Stop>>, is_new: Bool) {
-  length = sample.allowed_length() else return
+  length = sample.length_in_stretch() else return
   if is_new { stretches.push([]) }
-  stretches[stretches.size - 1].push(Stop { travel: sample.travel, length, kind: :sampled })
+  stop = Stop { travel: sample.travel, length, kind: :sampled, slips: not sample.slips.is_empty() }
+  stretches[stretches.size - 1].push(stop)
 }
 
 fn Sample.has_fault(self) -> Bool { not (@obstacles.is_empty() and @slips.is_empty()) }
 
-fn Sample.allowed_length(self) -> F64? {
-  if @has_fault() { none } else { @belt?.length() }
+// Returns none for a sample that breaks a stretch.
+fn Sample.length_in_stretch(self) -> F64? {
+  if @surely_slips or not @obstacles.is_empty() { none } else { @belt?.length() }
 }
 
 // Whether there's nothing to find between two samples that have no mark between them. Either the
@@ -115,9 +130,9 @@ fn Sample.is_like(self, other: Sample) -> Bool {
 fn share_any<Fault: Equal>(a: [Fault], b: [Fault]) -> Bool { a.any(fault => b.has(fault)) }
 
 // Whether a sample is in the same span as the next. A loop on a pin adds no length, so it's no
-// jump.
+// jump, although it can come just where threading stops straying by the tolerance.
 fn Sample.leads_to(self, next: Sample, tolerance: F64) -> Bool {
-  before = @allowed_length() else return false
-  after = next.allowed_length() else return false
-  (after - before).abs() <= tolerance or @is_like(next)
+  before = @length_in_stretch() else return false
+  after = next.length_in_stretch() else return false
+  (after - before).abs() <= 2.0 * tolerance or @is_like(next)
 }
