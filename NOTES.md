@@ -44,7 +44,7 @@
 - An arm that makes the belt more than the tolerance too long doesn't fit, even if the arm itself is within the tolerance of one that does.
 - An allowed stretch ends where a wrap becomes too little, as it does at a collision. It includes the places that are short by no more than the tolerance.
 - Beside a graze, or a neighbor that the moving pulley touches, threading can tilt a run by a few tolerances. A slip that's no greater than that gets no placement, but doesn't end a stretch.
-- A stretch that keeps my length only has infinitely many placements if the wraps that change along it are met in full, with no help from the tolerance, along more than a third of it. Otherwise it has one, where the tightest has about the most to spare. So two wraps that wind against each other on an arm leave one place until they have half the tolerance to spare, however long the arm.
+- A stretch that keeps my length only has infinitely many placements if the wraps that change along it are met in full, with no help from the tolerance, along more than a third of it. Otherwise it has one, where the tightest has about the most to spare, or at its turning point if it's a short dip or peak. So two wraps that wind against each other on an arm leave one place until they have half the tolerance to spare, however long the arm.
 - In that rule, a drawing within the tolerance of a special case has that case's wraps. None changes as an idler slides along its run, or as an arm pivots on the only other pulley. A belt that goes all the way around a pulley that another touches does so for as long as they count as touching.
 - Where the length jumps by over two tolerances, one allowed stretch ends and another begins, so the length on either side can be fitted.
 - Two placements tie if their distances from the hint are within the tolerance.

@@ -19,8 +19,12 @@ fn Drive.keeps_length(self, span: Span, length: F64) -> Bool {
 
   // No wrap changes as a pulley slides along its runs, so if it grips anywhere, it does all along.
   if @track is :slot(_) and @slides_at_length(from, to, length) { return true }
-  if span.sampled.any(stop => stop.kind == :sole_grip) { return false }
+  @is_level(span, length) and not span.sampled.any(stop => stop.kind == :sole_grip)
+}
 
+// Whether a span is an orbit, or is long and fits a length throughout.
+fn Drive.is_level(self, span: Span, length: F64) -> Bool {
+  (from, to) = span.ends()
   center = @track.point_at((from + to) / 2.0)
   is_long = @tethers().all(tether => to - from > long_share * distance(tether.center, center))
   @orbits() or (is_long and span.fits_throughout(length, @tolerance))

@@ -12,11 +12,15 @@ const rounding_share = 0.01
 // Least wraps leave more than one place if they're met in full along over this much of a span.
 const met_share = 1.0 / 3.0
 
-// Adds a level span's sole grip, if it has one, to the places that were sampled.
+// Adds a span's sole grip, if it has one, to the places that were sampled.
 fn Drive.with_sole_grip(self, take span: Span, length: F64) -> Span {
-  if @pulleys.any(pulley => pulley.least_wrap > 0.0)
-      and (span.fits_throughout(length, @tolerance) or @orbits())
-      and @sole_grip(span) is some(grip) {
+  if @pulleys.all(pulley => pulley.least_wrap == 0.0) { return span }
+
+  // A short dip or peak is one placement already, at its turning point.
+  has_turn = span.stops.any(stop => stop.kind == :turning_point)
+  fits_anywhere =
+    @is_level(span, length) or (span.fits_throughout(length, @tolerance) and not has_turn)
+  if fits_anywhere and @sole_grip(span) is some(grip) {
     span.sampled.push(Stop { travel: grip.travel, length: grip.belt.length(), kind: :sole_grip })
   }
 

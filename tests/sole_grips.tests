@@ -96,3 +96,9 @@ test "a wrap doesn't count as changing just because the pivot is a little off" (
   setup = on(pulleys, arm(off, 0, 50.0 - off, 0, tau)).colliding().moved(motion)
   expect fit_own(as_drawn(setup, [0, 1])) is :infinitely_many
 }
+
+test "an arm that just brings an idler to its run is placed at its turning point" (motion: Motion) {
+  pulleys = [a, counterclockwise(11, 15, 5), z]
+  setup = on(pulleys, arm(11, 35, 20, -pi / 2.0 - 0.2, 1)).needing(0, pi).moved(motion)
+  expect travels(found(fit_own(setup))) == [4.0]
+}
