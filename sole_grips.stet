@@ -6,9 +6,6 @@
 
 part of tangents
 
-// A wrap that changes or falls short by less than this many tolerances may only have been rounded.
-const rounding_share = 0.01
-
 // Least wraps leave more than one place if they're met in full along over this much of a span.
 const met_share = 1.0 / 3.0
 
@@ -40,7 +37,7 @@ fn Drive.sole_grip(self, span: Span) -> Placement? {
     middle = (marks[at - 1] + marks[at]) / 2.0
     if from <= middle <= to and @belt_at(middle) is some(belt) {
       travels.push(middle)
-      if belt.least_spare(tight) >= 0.0 { met += marks[at] - marks[at - 1] }
+      if belt.least_spare(tight) >= -@wrap_rounding() { met += marks[at] - marks[at - 1] }
     }
   }
 
@@ -51,7 +48,7 @@ fn Drive.sole_grip(self, span: Span) -> Placement? {
 
 // Returns the positions whose wraps change along a span, and somewhere are below their least wraps.
 fn Drive.running_short(self, span: Span) -> List<Size> {
-  (rounding, orbits) = (rounding_share * @tolerance, @orbits())
+  (rounding, orbits) = (@wrap_rounding(), @orbits())
   belts = span.sampled.filter_map(stop => @belt_at(stop.travel))
   var positions = List<Size>()
   for at in 0..@pulleys.size {
@@ -59,16 +56,22 @@ fn Drive.running_short(self, span: Span) -> List<Size> {
     swinging = [preceding(at, @pulleys.size), at].count(run => @swings(run))
 
     // In an orbit, two runs that swing do so together, even if the pivot is a little off.
-    runs_short = if orbits {
-      swinging == 1 and least < 0.0
+    changes = if orbits {
+      swinging == 1
     } else {
-      swinging > 0 and least < -rounding and belts.any(belt => belt.spare(at) - least > rounding)
+      swinging > 0 and belts.any(belt => belt.spare(at) - least > rounding)
     }
 
-    if runs_short { positions.push(at) }
+    if changes and least < -rounding { positions.push(at) }
   }
 
   positions
+}
+
+// Returns how far along the rim rounding may move a wrap that stays the same. In an orbit, the runs
+// say which those are, so no wrap needs this allowance.
+fn Drive.wrap_rounding(self) -> F64 {
+  if @orbits() { 0.0 } else { 0.01 * @tolerance }
 }
 
 fn Belt.least_spare(self, positions: [Size]) -> F64 {

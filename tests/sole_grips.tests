@@ -98,7 +98,18 @@ test "a wrap doesn't count as changing just because the pivot is a little off" (
 }
 
 test "an arm that just brings an idler to its run is placed at its turning point" (motion: Motion) {
-  pulleys = [a, counterclockwise(11, 15, 5), z]
-  setup = on(pulleys, arm(11, 35, 20, -pi / 2.0 - 0.2, 1)).needing(0, pi).moved(motion)
-  expect travels(found(fit_own(setup))) == [4.0]
+  pulleys = [a, clockwise(35, 5, 5), clockwise(75, 5.0000001, 5), z]
+  setup = on(pulleys, arm(35, 25, 20, -pi / 2.0 - 0.2, 1)).moved(motion)
+
+  // The second idler was rounded, so the length turns three times within 0.002 of travel 4.
+  plain = travels(found(fit_own(setup)))
+  expect plain.size == 1 and plain[0].is_near(4, 0.002)
+  expect travels(found(fit_own(setup.needing(0, pi + each(0.0, 1e-8))))) == plain
+}
+
+test "a wrap that's exactly met along a stretch isn't lost to the last bit" (motion: Motion) {
+  // The arm is so long that the idler grazes its run along much of it.
+  pulleys = [a, clockwise(35, 5, 5), clockwise(75, 5, 5), z]
+  setup = on(pulleys, arm(35, 5.0 + 2e4, 2e4, -pi / 2.0, 2e-3)).moved(motion)
+  expect fit_own(setup.needing(0, pi + each(-1e-15, 1e-15)), 0.01) is :infinitely_many
 }
